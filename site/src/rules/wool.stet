@@ -1,0 +1,105 @@
+// Where all the yarn is. Nothing outside this file can move any.
+import ./mittens { Color, Mitten, Row, rows_each }
+
+// The twin is an eighth mitten, knitted from yarn that was on the floor.
+pub type Whereabouts = in_mitten | on_floor | in_twin
+
+// Each row is in exactly one place, so yarn can be neither lost nor counted twice.
+pub type Wool { whereabouts: [Whereabouts; 56] }
+
+pub fn Wool.new() -> Wool {
+  claim every row: Row { result.remembers(row) }
+
+  Wool { whereabouts: [Whereabouts.in_mitten; 56] }
+}
+
+pub fn Wool.where_is(self, row: Row) -> Whereabouts { @whereabouts[Int(row)] }
+
+// A memory lasts only while its row is in the mitten that it began in.
+pub fn Wool.remembers(self, row: Row) -> Bool { @where_is(row) == :in_mitten }
+
+fn Wool.among(self, rows: [Row], whereabouts: Whereabouts) -> List<Row> {
+  rows.filter(row => @where_is(row) == whereabouts)
+}
+
+fn owned_by(mitten: Mitten, rows: [Row]) -> List<Row> { rows.filter(row => row.owner == mitten) }
+
+pub fn Wool.rows(self, whereabouts: Whereabouts) -> List<Row> {
+  claim every row: Row { result.has(row) == (@where_is(row) == whereabouts) }
+
+  @among(Row.all, whereabouts)
+}
+
+// What a mitten has left, from fingertip to cuff.
+pub fn Wool.rows_of(self, mitten: Mitten) -> List<Row> {
+  claim every row: Row { result.has(row) == (row.owner == mitten and @remembers(row)) }
+
+  owned_by(mitten, @rows(:in_mitten))
+}
+
+pub fn Wool.unravel(edit self, rows: [Row]) {
+  claim every row: Row {
+    @where_is(row) == if rows.has(row) { Whereabouts.on_floor } else { old @where_is(row) }
+  }
+
+  for row in rows { @whereabouts[Int(row)] = :on_floor }
+}
+
+pub fn Wool.knit_twin(edit self, yarn: [Row]) {
+  claim every row: Row {
+    @where_is(row) == if yarn.has(row) { Whereabouts.in_twin } else { old @where_is(row) }
+  }
+
+  for row in yarn { @whereabouts[Int(row)] = :in_twin }
+}
+
+// Picks a row of yarn off the floor for each row of a pattern, or none if a color runs out.
+pub fn Wool.yarn_for(self, pattern: [Color]) -> List<Row>? {
+  claim if result is some(yarn) {
+    mittens.pattern_of(yarn) == pattern and every i in 0..yarn.size {
+      @where_is(yarn[i]) == :on_floor and not yarn[..i].has(yarn[i])
+    }
+  }
+
+  floor = @rows(:on_floor)
+  var picked = List<Row>()
+  for color in pattern {
+    picked.push(try floor.first_where(row => row.color == color and not picked.has(row)))
+  }
+
+  picked
+}
+
+// How much of the yarn that a mitten began with is now in one place.
+pub fn Wool.share_of(self, mitten: Mitten, whereabouts: Whereabouts) -> Int {
+  owned_by(mitten, @rows(whereabouts)).size
+}
+
+const is_evenly_knitted: Bool = Mitten.all.all(mitten => knitted_rows(mitten) == rows_each)
+
+fn knitted_rows(mitten: Mitten) -> Int { owned_by(mitten, Row.all).size }
+
+// Whatever has happened, the yarn adds up to what it began as: in all, and for each mitten.
+pub proof fn yarn_adds_up(wool: Wool, mitten: Mitten) {
+  claim wool.rows(:in_mitten).size + wool.rows(:on_floor).size + wool.rows(:in_twin).size == 56
+  claim wool.rows_of(mitten).size
+      + wool.share_of(mitten, :on_floor)
+      + wool.share_of(mitten, :in_twin)
+    == rows_each
+
+  prove is_evenly_knitted
+  prove knitted_rows(mitten) == rows_each
+
+  any_rows_add_up(wool, mitten, Row.all)
+}
+
+proof fn any_rows_add_up(wool: Wool, mitten: Mitten, rows: [Row]) {
+  spec worn = wool.among(rows, :in_mitten)
+  spec floor = wool.among(rows, :on_floor)
+  spec twin = wool.among(rows, :in_twin)
+  claim worn.size + floor.size + twin.size == rows.size
+  claim owned_by(mitten, worn).size + owned_by(mitten, floor).size + owned_by(mitten, twin).size
+    == owned_by(mitten, rows).size
+
+  if rows.size > 0 { any_rows_add_up(wool, mitten, rows[1..]) }
+}
