@@ -37,20 +37,32 @@ pub fn Wool.rows_of(self, mitten: Mitten) -> List<Row> {
   owned_by(mitten, @rows(:in_mitten))
 }
 
-pub fn Wool.unravel(edit self, rows: [Row]) {
+fn Wool.put(edit self, rows: [Row], whereabouts: Whereabouts) {
   claim every row: Row {
-    @where_is(row) == if rows.has(row) { Whereabouts.on_floor } else { old @where_is(row) }
+    @where_is(row) == if rows.has(row) { whereabouts } else { old @where_is(row) }
   }
 
-  for row in rows { @whereabouts[Int(row)] = :on_floor }
+  for row in rows { @whereabouts[Int(row)] = whereabouts }
+}
+
+pub fn Wool.unravel(edit self, mitten: Mitten, rows: [Row]) {
+  proved require every row in rows { row.owner == mitten }
+  claim every other: Mitten { other == mitten or @rows_of(other) == old @rows_of(other) }
+
+  @put(rows, :on_floor)
+  prove every other: Mitten { other == mitten or @rows_of(other) == old @rows_of(other) } by {
+    same_rows(old self, self, other, Row.all)
+  }
 }
 
 pub fn Wool.knit_twin(edit self, yarn: [Row]) {
-  claim every row: Row {
-    @where_is(row) == if yarn.has(row) { Whereabouts.in_twin } else { old @where_is(row) }
-  }
+  proved require every row in yarn { @where_is(row) == :on_floor }
+  claim every mitten: Mitten { @rows_of(mitten) == old @rows_of(mitten) }
 
-  for row in yarn { @whereabouts[Int(row)] = :in_twin }
+  @put(yarn, :in_twin)
+  prove every mitten: Mitten { @rows_of(mitten) == old @rows_of(mitten) } by {
+    same_rows(old self, self, mitten, Row.all)
+  }
 }
 
 // Picks a row of yarn off the floor for each row of a pattern, or none if a color runs out.
@@ -102,4 +114,16 @@ proof fn any_rows_add_up(wool: Wool, mitten: Mitten, rows: [Row]) {
     == owned_by(mitten, rows).size
 
   if rows.size > 0 { any_rows_add_up(wool, mitten, rows[1..]) }
+}
+
+// A mitten's rows depend only on what it remembers itself.
+proof fn same_rows(before: Wool, after: Wool, mitten: Mitten, rows: [Row]) {
+  claim if every row: Row {
+    row.owner != mitten or before.remembers(row) == after.remembers(row)
+  } {
+    owned_by(mitten, before.among(rows, :in_mitten))
+      == owned_by(mitten, after.among(rows, :in_mitten))
+  }
+
+  if rows.size > 0 { same_rows(before, after, mitten, rows[1..]) }
 }

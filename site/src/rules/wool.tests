@@ -13,14 +13,14 @@ test "each mitten begins with eight rows in five stripes, one of them a single r
 
 test "unravelled rows go to the floor, and the rest close up in order" {
   var wool = Wool()
-  wool.unravel([:ceiling, :sledding, :high_wall])
+  wool.unravel(:fizz, [:ceiling, :sledding, :high_wall])
   expect wool.rows_of(:fizz) == [:kofi, :fireworks, :meteorite, :pigeon, :elevator]
   expect wool.rows(:on_floor) == [:sledding, :high_wall, :ceiling]
 }
 
 test "a twin needs a separate row from the floor for each of its own" {
   var wool = Wool()
-  wool.unravel([:sledding, :high_wall])
+  wool.unravel(:fizz, [:sledding, :high_wall])
   expect wool.yarn_for([:navy, :red]) == some([Row.high_wall, :sledding])
   expect wool.yarn_for([:navy, :navy]) is none
   expect wool.yarn_for([:green]) is none
@@ -28,7 +28,7 @@ test "a twin needs a separate row from the floor for each of its own" {
 
 test "knitting a row into the twin doesn't bring its memory back" {
   var wool = Wool()
-  wool.unravel([:sledding])
+  wool.unravel(:fizz, [:sledding])
   wool.knit_twin([:sledding])
   expect wool.rows(:in_twin) == [:sledding] and wool.rows(:on_floor).is_empty()
   expect not wool.remembers(:sledding)

@@ -1,0 +1,226 @@
+// One night in the cloakroom: what may be chosen, what each choice costs, and what it changes.
+import ./mittens { Color, Mitten, Row, pattern_of }
+import ./room { Place }
+import ./unravelling
+import ./week { Day, Hour, last_hour }
+import ./wool { Wool }
+
+pub type Choice =
+  | cross(Mitten, Place)
+  | give_up(Mitten, Color)
+  | pair(Mitten, Mitten)
+  | knit_twin(Mitten)
+  | wait
+  | end_night
+
+pub type Refusal =
+  | night_is_over
+  | no_time
+  | already_safe
+  | no_crossing
+  | no_stripe
+  | too_few_rows
+  | apart
+  | no_match
+  | no_needles
+  | needles_used
+  | not_enough_yarn
+
+pub data Cost { hours: Int = 0, rows: List<Row> = [], thrown_out: List<Mitten> = [] }
+
+pub type Company = single | paired(Mitten) | twinned
+
+pub type Night {
+  pub readonly day: Day,
+  pub readonly hour: Hour = 0,
+  pub readonly is_over: Bool = false,
+  pub readonly wool: Wool,
+  // The twin's rows, from fingertip to cuff. There are none until it has been knitted.
+  pub readonly twin: List<Row> = [],
+  places: [Place; 7],
+  company: [Company; 7],
+}
+  // A pair is two different mittens that lie together and match row for row.
+  claim every mitten: Mitten {
+    if @company[Int(mitten)] is :paired(other) {
+      other != mitten
+        and @company[Int(other)] == :paired(mitten)
+        and @places[Int(other)] == @places[Int(mitten)]
+        and pattern_of(@wool.rows_of(other)) == pattern_of(@wool.rows_of(mitten))
+    }
+  }
+  // So does the twin match the mitten that it was knitted for.
+  claim every mitten: Mitten {
+    if @company[Int(mitten)] == :twinned { pattern_of(@twin) == pattern_of(@wool.rows_of(mitten)) }
+  }
+  // The twin is made of just the yarn that has left the floor for it, with no row used twice.
+  claim every row: Row { @twin.has(row) == (@wool.where_is(row) == :in_twin) }
+  claim every i in 0..@twin.size { not @twin[..i].has(@twin[i]) }
+  claim @twin.is_empty() or @company.has(:twinned)
+
+pub fn Night.new(day: Day) -> Night {
+  Night { day, wool: Wool(), places: week.starting_places(day), company: [Company.single; 7] }
+}
+
+pub fn Night.place_of(self, mitten: Mitten) -> Place { @places[Int(mitten)] }
+pub fn Night.company_of(self, mitten: Mitten) -> Company { @company[Int(mitten)] }
+pub fn Night.is_single(self, mitten: Mitten) -> Bool { @company_of(mitten) == :single }
+pub fn Night.pattern(self, mitten: Mitten) -> List<Color> { pattern_of(@wool.rows_of(mitten)) }
+pub fn Night.hours_left(self) -> Int { last_hour - @hour }
+pub fn Night.is_radiator_hot(self) -> Bool { @hour < @day.cools_at }
+pub fn Night.are_needles_used(self) -> Bool { @company.has(:twinned) }
+
+pub fn Night.singles(self) -> List<Mitten> {
+  claim every mitten: Mitten { result.has(mitten) == @is_single(mitten) }
+
+  Mitten.all.filter(mitten => @is_single(mitten))
+}
+
+// The memories of those who are sure to be kept.
+pub fn Night.memories_saved(self) -> Int {
+  @wool.rows(:in_mitten).count(row => not @is_single(row.owner))
+}
+
+pub fn Night.would_scorch(self, mitten: Mitten, to: Place) -> Bool {
+  crossing = room.crossing_between(@place_of(mitten), to) else return false
+  crossing.is_over_radiator and @is_radiator_hot()
+}
+
+// The mitten that unravels, if any does.
+pub fn Choice.payer(self) -> Mitten? {
+  match self {
+    :cross(mitten, _) | :give_up(mitten, _) => mitten
+    else => none
+  }
+}
+
+pub fn Night.cost(self, choice: Choice) -> Cost {
+  claim every row in result.rows { @wool.remembers(row) and choice.payer() == row.owner }
+
+  match choice {
+    :cross(mitten, to) => {
+      crossing = room.crossing_between(@place_of(mitten), to) else return Cost {}
+      rows = unravelling.lost_by_crossing(
+        @wool.rows_of(mitten),
+        crossing.rows,
+        @would_scorch(mitten, to),
+      )
+      Cost { hours: 1, rows }
+    }
+    :give_up(mitten, color) => Cost {
+      hours: 1,
+      rows: unravelling.stripe(@wool.rows_of(mitten), color),
+    }
+    :pair(_, _) | :knit_twin(_) => Cost {}
+    :wait => Cost { hours: 1 }
+    :end_night => Cost { hours: @hours_left(), thrown_out: @singles() }
+  }
+}
+
+// Why a choice can't be made now, or none if it can.
+pub fn Night.refusal(self, choice: Choice) -> Refusal? {
+  if @is_over { return :night_is_over }
+  cost = @cost(choice)
+  if cost.hours > @hours_left() { return :no_time }
+
+  match choice {
+    :cross(mitten, _) => @refuse_unravelling(mitten, cost.rows.size, :no_crossing)
+    :give_up(mitten, _) => @refuse_unravelling(mitten, cost.rows.size, :no_stripe)
+    :pair(first, second) => @refuse_pair(first, second)
+    :knit_twin(mitten) => @refuse_twin(mitten)
+    :wait | :end_night => none
+  }
+}
+
+fn Night.refuse_unravelling(self, mitten: Mitten, rows: Size, if_no_rows: Refusal) -> Refusal? {
+  if not @is_single(mitten) { return :already_safe }
+  if rows == 0 { return if_no_rows }
+  if @wool.rows_of(mitten).size - rows < unravelling.fewest_rows { return :too_few_rows }
+  none
+}
+
+fn Night.refuse_pair(self, first: Mitten, second: Mitten) -> Refusal? {
+  if not @is_single(first) or not @is_single(second) { return :already_safe }
+  if @place_of(first) != @place_of(second) { return :apart }
+  if first == second or @pattern(first) != @pattern(second) { return :no_match }
+  none
+}
+
+fn Night.refuse_twin(self, mitten: Mitten) -> Refusal? {
+  if not @is_single(mitten) { return :already_safe }
+  if @are_needles_used() { return :needles_used }
+  if @place_of(mitten) != room.needles { return :no_needles }
+  if @wool.yarn_for(@pattern(mitten)) is none { return :not_enough_yarn }
+  none
+}
+
+// This is the only way that a night changes. It returns false if the choice is refused.
+pub fn Night.choose(edit self, choice: Choice) -> Bool {
+  spec shown = old @cost(choice)
+  claim result == (old @refusal(choice) is none)
+  claim result or identical(self, old self)
+
+  // A choice costs exactly the hours and the memories that it was said to.
+  claim if result { @hour == old @hour + shown.hours }
+  claim if result {
+    every row: Row {
+      (old @wool.remembers(row) and not @wool.remembers(row)) == shown.rows.has(row)
+    }
+  }
+
+  // What has been forgotten never comes back.
+  claim every row: Row {
+    if @wool.remembers(row) { old @wool.remembers(row) }
+  }
+
+  // Nobody moves without unravelling.
+  claim every mitten: Mitten {
+    if @place_of(mitten) != old @place_of(mitten) {
+      choice.payer() == mitten and shown.rows.size > 0
+    }
+  }
+
+  // A mitten that's safe stays safe, and loses nothing more.
+  claim every mitten: Mitten {
+    old @is_single(mitten) or @company_of(mitten) == old @company_of(mitten)
+  }
+
+  claim every row: Row {
+    old @is_single(row.owner) or @wool.remembers(row) == old @wool.remembers(row)
+  }
+
+  if @refusal(choice) is not none { return false }
+  cost = @cost(choice)
+  @hour += cost.hours
+  match choice {
+    :cross(mitten, to) => {
+      @wool.unravel(mitten, cost.rows)
+      @places[Int(mitten)] = to
+    }
+    :give_up(mitten, _) => @wool.unravel(mitten, cost.rows)
+    :pair(first, second) => {
+      @company[Int(first)] = :paired(second)
+      @company[Int(second)] = :paired(first)
+    }
+    :knit_twin(mitten) => {
+      @twin =
+        @wool.yarn_for(pattern_of(@wool.rows_of(mitten))) else panic("the yarn was just counted")
+      @wool.knit_twin(@twin)
+      @company[Int(mitten)] = :twinned
+    }
+    :wait => {}
+    :end_night => @is_over = true
+  }
+
+  true
+}
+
+// The night after some choices, or none if one of them is refused.
+pub fn Night.after(self, choices: [Choice]) -> Night? {
+  var later = self
+  for choice in choices {
+    if not later.choose(choice) { return none }
+  }
+
+  later
+}
