@@ -35,12 +35,12 @@ pub const crossings: List<Crossing> = [
   Crossing { from: :basket, to: :trunk, rows: 3 },
 ]
 
-pub fn Crossing.joins(self, a: Place, b: Place) -> Bool {
-  (@from == a and @to == b) or (@from == b and @to == a)
+pub fn Crossing.other_end(self, place: Place) -> Place? {
+  if place == @from { @to } else if place == @to { @from } else { none }
 }
 
 pub fn crossing_between(a: Place, b: Place) -> Crossing? {
-  crossings.first_where(crossing => crossing.joins(a, b))
+  crossings.first_where(crossing => crossing.other_end(a) == b)
 }
 
 pub fn neighbors(place: Place) -> List<Place> {

@@ -1,0 +1,164 @@
+// Looks ahead for the ending that saves all seven with the most memories.
+import ./mittens { Color, Mitten, Row }
+import ./night { Choice, Night }
+import ./room
+import ./routes { Outcome, Route }
+import ./week { Day }
+
+// A way to save two mittens as a pair, or one with the twin.
+pub data Rescue { mitten: Mitten, partner: Mitten?, pattern: List<Color>, route: Route }
+
+pub data Plan { choices: List<Choice>, memories: Int }
+
+pub fn Rescue.saves(self, mitten: Mitten) -> Bool { @mitten == mitten or @partner == mitten }
+
+// Every rescue that there's still time for, if it had the rest of the night to itself.
+pub fn rescues(night: Night) -> List<Rescue> {
+  var found = List<Rescue>()
+  if night.is_over { return found }
+  singles = night.singles()
+  outcomes = singles.map(mitten => routes.outcomes(night, mitten))
+  for i, mitten in singles {
+    if not night.are_needles_used() { found += quickest(twin_rescues(mitten, outcomes[i])) }
+    for j in i + 1..singles.size {
+      found += quickest(pair_rescues(mitten, outcomes[i], singles[j], outcomes[j]))
+    }
+  }
+
+  found.filter(rescue => rescue.route.fits(night))
+}
+
+fn twin_rescues(mitten: Mitten, outcomes: Map<Outcome, List<Route>>) -> List<Rescue> {
+  var found = List<Rescue>()
+  for outcome, ways in outcomes {
+    if outcome.place != room.needles { continue }
+    for route in ways {
+      found.push(Rescue { mitten, partner: none, pattern: outcome.pattern, route })
+    }
+  }
+
+  found
+}
+
+fn pair_rescues(
+  mitten: Mitten,
+  outcomes: Map<Outcome, List<Route>>,
+  partner: Mitten,
+  partner_outcomes: Map<Outcome, List<Route>>,
+) -> List<Rescue> {
+  var found = List<Rescue>()
+  for outcome, ways in outcomes {
+    partner_ways = partner_outcomes.get(outcome) else continue
+    for route in ways.flat_map(way => partner_ways.map(other => way.joined(other))) {
+      found.push(Rescue { mitten, partner, pattern: outcome.pattern, route })
+    }
+  }
+
+  found
+}
+
+// Drops each rescue that another reaches the same pattern as quickly as.
+fn quickest(candidates: [Rescue]) -> List<Rescue> {
+  var kept = List<Rescue>()
+  for rescue in candidates.sorted_by(it => it.route.hours()) {
+    is_beaten = kept.any(
+      other => other.pattern == rescue.pattern and other.route.is_as_quick_as(rescue.route)
+    )
+    if not is_beaten { kept.push(rescue) }
+  }
+
+  kept
+}
+
+// The rescue of one mitten with another, or with the twin, that keeps the most rows.
+pub fn closest_match(options: [Rescue], mitten: Mitten, partner: Mitten?) -> Rescue? {
+  options
+    .filter(
+      rescue => rescue.saves(mitten)
+        and if partner is some(other) { rescue.saves(other) } else { rescue.partner is none }
+    )
+    .max_by(rescue => (rescue.pattern.size, -rescue.route.hours()))
+}
+
+// Some rescues that fit into the night together.
+data Draft {
+  unsaved: List<Mitten>,
+  route: Route = Route {},
+  pairings: List<Choice> = [],
+  memories: Int,
+  // By color, the rows that no pair has spoken for. Each rescue takes its pattern twice over, and
+  // so long as none of these runs short, the floor will end up with what the twin needs.
+  spare_yarn: List<Int>,
+}
+
+fn first_draft(night: Night) -> Draft {
+  spare =
+    night.wool.rows(:on_floor) + night.singles().flat_map(mitten => night.wool.rows_of(mitten))
+  Draft {
+    unsaved: night.singles(),
+    memories: night.memories_saved(),
+    spare_yarn: Color.all.map(color => Int(spare.count(row => row.color == color))),
+  }
+}
+
+// An odd one out is given the twin first. After that, the first who's left needs a partner.
+fn Draft.can_take(self, rescue: Rescue) -> Bool {
+  is_odd = @unsaved.size % 2 == 1
+  partner = rescue.partner else return is_odd
+  not is_odd and rescue.mitten == @unsaved[0] and @unsaved.has(partner)
+}
+
+fn Draft.plus(self, rescue: Rescue) -> Draft {
+  var next = self
+  next.unsaved.retain(mitten => not rescue.saves(mitten))
+  next.route = @route.joined(rescue.route)
+  for color in rescue.pattern { next.spare_yarn[Int(color)] -= 2 }
+  if rescue.partner is some(partner) {
+    next.pairings.push(:pair(rescue.mitten, partner))
+    next.memories += 2 * rescue.pattern.size
+  } else {
+    next.pairings.push(:knit_twin(rescue.mitten))
+    next.memories += rescue.pattern.size
+  }
+
+  next
+}
+
+fn Draft.merit(self) -> (Int, Int) { (@memories, -@route.hours()) }
+
+fn complete(draft: Draft, options: [Rescue], night: Night, edit best: Draft?) {
+  if draft.unsaved.is_empty() {
+    if draft.merit() > (best?.merit() else (0, 0)) { best = draft }
+    return
+  }
+
+  spare_hours = night.hours_left() - draft.route.hours()
+  for rescue in options {
+    if rescue.route.hours() > spare_hours { break }
+    if not draft.can_take(rescue) { continue }
+    next = draft.plus(rescue)
+    if next.route.fits(night) and next.spare_yarn.all(rows => rows >= 0) {
+      complete(next, options, night, edit best)
+    }
+  }
+}
+
+// This is none if it's too late to save everyone. `options` are the night's `rescues`.
+pub fn best_plan(night: Night, options: [Rescue]) -> Plan? {
+  var best: Draft? = none
+  complete(first_draft(night), options.sorted_by(it => it.route.hours()), night, edit best)
+  draft = try best
+  Plan { choices: draft.route.choices(night) + draft.pairings.reversed(), memories: draft.memories }
+}
+
+fn ends_with_all_saved(day: Day) -> Bool {
+  dusk = Night(day)
+  plan = best_plan(dusk, rescues(dusk)) else return false
+  dawn = dusk.after(plan.choices + [:end_night]) else return false
+  dawn.is_over and dawn.singles().is_empty()
+}
+
+// The build works this out, by playing a plan for each night through the real rules.
+const is_every_night_winnable: Bool = Day.all.all(ends_with_all_saved)
+
+pub proof fn every_night_can_end_with_all_saved() { claim is_every_night_winnable }

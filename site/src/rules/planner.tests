@@ -1,0 +1,72 @@
+import ./room { Place }
+
+fn plan_for(night: Night) -> Plan? { best_plan(night, rescues(night)) }
+
+// These figures came from a separate search, written in another language.
+test "each night's best ending keeps as many memories as it can" {
+  (day, memories) = each(
+    (Day.monday, 41),
+    (Day.tuesday, 40),
+    (Day.wednesday, 38),
+    (Day.thursday, 38),
+    (Day.friday, 35),
+  )
+  plan = plan_for(Night(day)) else panic("there's no plan")
+  expect plan.memories == memories
+  expect Night(day).after(plan.choices)?.memories_saved() == memories
+}
+
+fn free_choices(night: Night) -> List<Choice> {
+  night.singles().flat_map(
+    mitten => night.singles()
+        .filter(other => Int(other) > Int(mitten))
+        .map(other => Choice.pair(mitten, other))
+      + [:knit_twin(mitten)]
+  )
+}
+
+fn hourly_choices(night: Night) -> List<Choice> {
+  var choices: List<Choice> = [:wait]
+  for mitten in night.singles() {
+    choices += room.neighbors(night.place_of(mitten)).map(to => Choice.cross(mitten, to))
+    choices += Color.all.map(color => Choice.give_up(mitten, color))
+  }
+
+  choices
+}
+
+// Tries every way to spend the hours and then to pair off. It gives 0 if none saves everyone.
+fn best_by_trying_everything(night: Night) -> Int {
+  if night.singles().is_empty() { return night.memories_saved() }
+  var best = 0
+  for choice in if night.hours_left() > 0 { hourly_choices(night) } else { free_choices(night) } {
+    best = max(best, best_by_trying_everything(night.after([choice]) else continue))
+  }
+
+  best
+}
+
+test "with two hours left, the planner agrees with trying everything" {
+  set_time_limit(120s)
+  var night = Night(each(Day.all))
+
+  // The player follows the best plan, but for one hour that's spent on something else.
+  (stray_hour, stray_choice) = each((0, 0), (2, 9), (4, 17), (7, 30), (9, 0), (9, 5))
+  while night.hours_left() > 2 {
+    allowed = hourly_choices(night).filter(choice => night.refusal(choice) is none)
+    planned = plan_for(night)?.choices.first() else Choice.wait
+    expect night.choose(
+      if night.hour == stray_hour { allowed[stray_choice % allowed.size] } else { planned }
+    )
+  }
+
+  expect (plan_for(night)?.memories else 0) == best_by_trying_everything(night)
+}
+
+test "the closest match is the longest pattern that both can reach, in the fewest hours" {
+  options = rescues(Night(:monday))
+  rescue = closest_match(options, :fizz, :biscuit) else panic("they can't match")
+  expect rescue.pattern == [:yellow, :yellow, :red, :navy, :navy, :green]
+  expect rescue.route.hours() == 2
+  expect closest_match(options, :gosling, none)?.pattern.size == 7
+}
