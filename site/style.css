@@ -1,4 +1,5 @@
 @import "stet/look";
+@import "./model.css";
 
 /* The page is ink, pencil and white card. The wool is the only color. */
 @palette { color: #222222; gray: neutral; buttons: ink }
@@ -39,6 +40,10 @@ h3 {
   letter-spacing: 0.12em;
   text-transform: uppercase;
   color: var(--pencil);
+}
+
+@keyframes appear {
+  from { opacity: 0 }
 }
 
 @media (prefers-reduced-motion: reduce) {
