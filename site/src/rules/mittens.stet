@@ -1,4 +1,5 @@
 // The seven strays, and the rows that they were knitted with.
+import json { Json }
 
 pub table Mitten | title: Str | child: Str {
   admiral        | "Admiral"  | "Tobias"
@@ -11,6 +12,9 @@ pub table Mitten | title: Str | child: Str {
 }
 
 pub type Color = red | yellow | green | navy | pink | sky
+
+pub Mitten is Json
+pub Color is Json
 
 pub const rows_each = 8
 

@@ -1,4 +1,5 @@
 // One night in the cloakroom: what may be chosen, what each choice costs, and what it changes.
+import json { Json }
 import ./mittens { Color, Mitten, Row, pattern_of }
 import ./room { Place }
 import ./unravelling
@@ -12,6 +13,8 @@ pub type Choice =
   | knit_twin(Mitten)
   | wait
   | end_night
+
+pub Choice is Json
 
 pub type Refusal =
   | night_is_over

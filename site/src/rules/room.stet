@@ -1,4 +1,5 @@
 // The places in the cloakroom where a mitten can lie, and the crossings between them.
+import json { Json }
 
 pub table Place | title: Str {
   pegs          | "the pegs"
@@ -10,6 +11,8 @@ pub table Place | title: Str {
   boots         | "the boot rack"
   basket        | "the basket"
 }
+
+pub Place is Json
 
 // The knitting needles are here.
 pub const needles = Place.basket

@@ -1,4 +1,5 @@
 // Each night of the school week leaves the same seven mittens in different places.
+import json { Json }
 import ./room { Place }
 
 // A night runs from seven in the evening, which is hour 0, to seven in the morning.
@@ -14,6 +15,8 @@ pub table Day | title: Str  | cools_at: Hour {
   thursday    | "Thursday"  | 9
   friday      | "Friday"    | 8
 }
+
+pub Day is Json
 
 // Where the mittens were left, from Admiral to Gosling.
 pub table starting_places(day: Day) -> [Place; 7] {
