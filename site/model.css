@@ -9,6 +9,7 @@
 .model {
   display: block;
   width: 100%;
+  height: 100%;
   user-select: none;
 }
 

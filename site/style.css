@@ -28,6 +28,29 @@ body {
   color: var(--ink);
 }
 
+/* The page is one drawing sheet, ruled into panels. */
+main {
+  display: grid;
+  grid-template:
+    "masthead masthead" auto
+    "stage desk" minmax(0, 1fr)
+    "elevations desk" auto
+    / minmax(0, 1fr) 22.5rem;
+  gap: 1px;
+  height: 100dvh;
+  min-height: 40rem;
+  background: var(--ink);
+}
+
+#masthead,
+#elevations,
+#desk { background: var(--sheet) }
+
+#masthead { grid-area: masthead }
+.stage { grid-area: stage }
+#elevations { grid-area: elevations }
+#desk { grid-area: desk }
+
 h1 {
   font: italic 400 1.6rem var(--font-heading);
   letter-spacing: 0;
@@ -40,6 +63,32 @@ h3 {
   letter-spacing: 0.12em;
   text-transform: uppercase;
   color: var(--pencil);
+}
+
+.headline {
+  font: 400 1.4rem/1.2 var(--font-heading);
+  letter-spacing: 0;
+  text-transform: none;
+  color: var(--ink);
+}
+
+.leaf {
+  display: grid;
+  gap: 0.65rem;
+}
+
+.leaf p {
+  font-size: 0.9rem;
+  line-height: 1.4;
+}
+
+/* With no color to spare for a warning, it's hatched like a cut wall. */
+.ominous {
+  padding: 0.4rem 0.6rem;
+  border: 5px solid;
+  border-image: repeating-linear-gradient(135deg, var(--ink) 0 2px, white 2px 5px) 5 round;
+  font-size: 0.9rem;
+  font-weight: 700;
 }
 
 @keyframes appear {

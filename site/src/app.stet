@@ -1,11 +1,17 @@
 import ./drawing/model { Model }
+import ./panels/desk { Desk }
 import ./panels/elevations { Elevations }
-import ./rules/night { Night }
+import ./play
+import ./rules/week
 
 view Page() {
   <main class="light">
-    <h1>"Unravel Until We Match"</h1>
-    <div class="stage"><Model night={Night(:monday)}/></div>
-    <Elevations night={Night(:monday)}/>
+    <header id="masthead">
+      <h1>"Unravel Until We Match"</h1>
+      <p id="clock">{week.clock_time(play.tonight.hour)}</p>
+    </header>
+    <div class="stage"><Model night={play.tonight}/></div>
+    <Elevations/>
+    <Desk/>
   </main>
 }

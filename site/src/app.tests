@@ -1,5 +1,5 @@
-import test_tabs { css, open_tab }
-import ./helpers { elevation }
+import test_tabs { css, open_tab, role }
+import ./helpers { cross, elevation, give_up, wait_hours }
 
 with test_tabs
 
@@ -8,5 +8,85 @@ test "the night opens on seven whole mittens, no two alike" {
   expect ["admiral", "biscuit", "cashmere", "darn", "eider", "fizz", "gosling"].map(
     name => elevation(tab, name)
   ) == ["SSYYRGGP", "YYSSRNNG", "PYYRGGNN", "PYYSSRGG", "SSPRNNGG", "YYRNNGGP", "SSPYYRNN"]
-  expect tab.texts(css("#elevation-fizz .whereabouts")) == ["the pegs"]
+  expect tab.texts(css("#elevation-fizz .whereabouts")) == ["at the pegs"]
+}
+
+test "a crossing shows its cost first, and then costs just that" {
+  tab = open_tab("/")
+  tab.click("Fizz")
+  expect tab.texts(css(".crossing small")) == ["2 rows", "1 row", "1 row"]
+  tab.click("Cross to the sill")
+  expect tab.texts(css("#price")) == ["Costs 1 hour and 2 rows"]
+  expect tab.texts(css("#reckoning li b")) == ["Every elevator button", "Touching the ceiling"]
+  expect tab.count(css("#elevation-fizz .at-stake")) == 2
+  expect elevation(tab, "fizz") == "YYRNNGGP" and tab.texts(css("#clock")) == ["7 pm"]
+
+  tab.click("Unravel")
+  expect elevation(tab, "fizz") == "YYRNNG" and tab.texts(css("#clock")) == ["8 pm"]
+  expect tab.texts(css("#elevation-fizz .whereabouts")) == ["at the sill"]
+  expect tab.texts(css("#in-hand li")).last() == "The pigeon's heartbeat"
+}
+
+test "a choice that's declined, or left for another mitten, costs nothing" {
+  tab = open_tab("/")
+  tab.click("Eider")
+  tab.click("Give up the red stripe")
+  expect tab.texts(css("#reckoning li b")) == ["The hand at the hospital"]
+  tab.click(each("Not yet", "Darn"))
+  expect not tab.is_visible(role(:button, "Unravel"))
+    and tab.count(css("#elevations .at-stake")) == 0
+  expect elevation(tab, "eider") == "SSPRNNGG" and tab.texts(css("#clock")) == ["7 pm"]
+}
+
+test "the radiator takes a name while it's hot, and spares whoever waits" {
+  tab = open_tab("/")
+  wait_hours(tab, 5)
+  tab.click("Biscuit")
+  tab.click("Cross to the cubbies")
+  expect tab.has_text(css("#caveat"), "hot until 1 am") and tab.count(css("#heat")) == 1
+  expect tab.texts(css("#reckoning li b")) == ["The name Mo", "Being a goalpost"]
+  wait_hours(tab, 1)
+  expect tab.texts(css("#clock")) == ["1 am"] and tab.count(css("#heat")) == 0
+  cross(tab, "Biscuit", "cubbies")
+  expect elevation(tab, "biscuit") == "YYSSRNN"
+}
+
+test "two mittens are offered as a pair only once they match" {
+  tab = open_tab("/")
+  cross(tab, "Fizz", "sill")
+  expect not tab.is_visible("Biscuit and Fizz become a pair")
+  give_up(tab, "Biscuit", "sky")
+  tab.click("Biscuit and Fizz become a pair")
+  expect tab.texts(css("#price")) == ["Costs no time and no rows"]
+  tab.click("Pair them")
+  expect tab.texts(css("#elevation-fizz .whereabouts")) == ["with Biscuit"]
+  tab.click("Fizz")
+  expect tab.count(css("#in-hand li")) == 6 and tab.count(css("#in-hand button")) == 0
+}
+
+test "a choice that would doom someone says so beforehand" {
+  tab = open_tab("/")
+  tab.click("Wait an hour")
+  expect tab.texts(css("#outlook")) == ["All seven can still be saved after this."]
+  wait_hours(tab, 4)
+  tab.click("Wait an hour")
+  expect tab.texts(css("#outlook")) == ["After this, there's no way to save all seven."]
+}
+
+test "the night outlasts a reload, and can be taken back" {
+  tab = open_tab("/")
+  give_up(tab, "Darn", "yellow")
+  tab.reload()
+  expect elevation(tab, "darn") == "PSSRGG"
+  tab.click("Take back")
+  expect elevation(tab, "darn") == "PYYSSRGG" and tab.is_disabled("Take back")
+}
+
+test "a cost is withdrawn when another tab changes the night under it" {
+  (tab, other) = (open_tab("/"), open_tab("/"))
+  tab.click("Fizz")
+  tab.click("Cross to the sill")
+  give_up(other, "Fizz", "green")
+  expect not tab.is_visible(role(:button, "Unravel"))
+  expect elevation(tab, "fizz") == "YYRNNP"
 }

@@ -13,3 +13,26 @@ pub fn elevation(tab: BrowserTab, name: Str) -> Text {
   expect tab.texts(css("#elevation-{name} .row-count")) == ["{initials.size}"]
   initials
 }
+
+pub fn pick(tab: BrowserTab, name: Str) {
+  if tab.texts(css("#in-hand h2")) != [name] { tab.click(css("#elevation-{name.lower_ascii()}")) }
+}
+
+pub fn cross(tab: BrowserTab, name: Str, place: Str) {
+  pick(tab, name)
+  tab.click("Cross to the {place}")
+  tab.click("Unravel")
+}
+
+pub fn give_up(tab: BrowserTab, name: Str, color: Str) {
+  pick(tab, name)
+  tab.click("Give up the {color} stripe")
+  tab.click("Unravel")
+}
+
+pub fn wait_hours(tab: BrowserTab, hours: Int) {
+  for _ in 0..hours {
+    tab.click("Wait an hour")
+    tab.click("Let the hour pass")
+  }
+}

@@ -26,6 +26,11 @@ header {
   white-space: normal;
 }
 
+.elevation[aria-pressed="true"] {
+  border-color: var(--ink);
+  background: white;
+}
+
 b {
   margin-top: 0.3rem;
   font: 700 1rem var(--font-heading);

@@ -1,19 +1,43 @@
 // The row of side elevations under the model.
 import ../drawing/elevation { Elevation }
+import ../play
 import ../rules/mittens { Mitten }
-import ../rules/night { Night }
+import ./wording
 
-pub view Elevations(night: Night) {
-  <section aria-label="Side elevations">
+pub view Elevations() {
+  <section id="elevations" aria-label="Side elevations">
     <header><h2>"Side elevations"</h2></header>
     <div class="lineup">
-      for mitten in Mitten.all {
-        <div class="elevation" id="elevation-{mitten.name}">
-          <Elevation rows={night.wool.rows_of(mitten)}/>
-          <b>{mitten.title}</b>
-          <small class="whereabouts">{night.place_of(mitten).title}</small>
-        </div>
-      }
+      for mitten in Mitten.all { <Stray mitten={mitten}/> }
+      <Twin/>
     </div>
   </section>
+}
+
+view Stray(mitten: Mitten) {
+  <button
+    id="elevation-{mitten.name}"
+    class="elevation plain"
+    aria-label={mitten.title}
+    aria-description={play.tonight.pattern(mitten).map(color => color.name).join(", ")}
+    aria-pressed={play.selected == mitten}
+    on.click={play.pick(mitten)}
+  >
+    <Elevation rows={play.tonight.wool.rows_of(mitten)} at_stake={play.at_stake}/>
+    <b>{mitten.title}</b>
+    <small class="whereabouts">{wording.whereabouts(play.tonight, mitten)}</small>
+  </button>
+}
+
+view Twin() {
+  <div id="elevation-twin" class="elevation">
+    <Elevation rows={play.tonight.twin}/>
+    if play.tonight.twinned() is some(mitten) {
+      <b>{wording.twin_name}</b>
+      <small class="whereabouts">"with {mitten.title}"</small>
+    } else {
+      <b class="muted">"An eighth"</b>
+      <small class="whereabouts">"not yet knitted"</small>
+    }
+  </div>
 }

@@ -79,6 +79,10 @@ pub fn Night.singles(self) -> List<Mitten> {
   Mitten.all.filter(mitten => @is_single(mitten))
 }
 
+pub fn Night.twinned(self) -> Mitten? {
+  Mitten.all.first_where(mitten => @company_of(mitten) == :twinned)
+}
+
 // The memories of those who are sure to be kept.
 pub fn Night.memories_saved(self) -> Int {
   @wool.rows(:in_mitten).count(row => not @is_single(row.owner))
@@ -155,6 +159,17 @@ fn Night.refuse_twin(self, mitten: Mitten) -> Refusal? {
   if @place_of(mitten) != room.needles { return :no_needles }
   if @wool.yarn_for(@pattern(mitten)) is none { return :not_enough_yarn }
   none
+}
+
+// The pairs that could be made right now, and then the twins.
+pub fn Night.pairings(self) -> List<Choice> {
+  var choices = List<Choice>()
+  for i, mitten in Mitten.all {
+    choices += Mitten.all[i + 1..].map(other => Choice.pair(mitten, other))
+  }
+
+  choices += Mitten.all.map(mitten => Choice.knit_twin(mitten))
+  choices.filter(choice => @refusal(choice) is none)
 }
 
 // This is the only way that a night changes. It returns false if the choice is refused.

@@ -1,0 +1,45 @@
+// The panel where choices are made.
+import icons { Icon }
+import ../play
+import ./in_hand { InHand }
+import ./notes { Notes }
+import ./offer { Offer }
+import ./reckoning { Reckoning }
+import ./wording
+
+pub view Desk() {
+  <section id="desk" aria-label="Choices" tabindex="-1">
+    <div class="papers">
+      if play.proposal is some(choice) {
+        <Reckoning key={wording.describe(choice)} choice={choice}/>
+      } else {
+        <Openings/>
+        if play.selected is some(mitten) {
+          <InHand mitten={mitten}/>
+        } else {
+          <Notes day={play.tonight.day}/>
+          if play.turns.is_empty() { <p class="prompt">"Pick a mitten to begin."</p> }
+        }
+      }
+    </div>
+    <footer>
+      <Offer choice={:wait} class="small"><Icon name={icons.hourglass}/>"Wait an hour"</Offer>
+      <button class="small" disabled={play.turns.is_empty()} on.click={play.take_back()}>
+        <Icon name={icons.undo_2}/>"Take back"
+      </button>
+    </footer>
+  </section>
+}
+
+// Whatever can be done at once and for nothing comes first, so that it isn't missed.
+view Openings() {
+  live pairings = play.tonight.pairings()
+
+  for choice in @pairings key wording.describe(choice) {
+    <Offer choice={choice} class="primary">{wording.describe(choice)}</Offer>
+  }
+  if play.tonight.singles().is_empty()
+      or (play.tonight.hours_left() == 0 and @pairings.is_empty()) {
+    <Offer choice={:end_night} class="primary">"Lie still for the caretaker"</Offer>
+  }
+}

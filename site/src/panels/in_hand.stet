@@ -1,0 +1,56 @@
+// The mitten that has been picked: what it remembers, and what it could do.
+import ../play
+import ../rules/mittens { Color, Mitten }
+import ../rules/room
+import ../rules/unravelling
+import ./offer { Offer }
+import ./wording
+
+pub view InHand(mitten: Mitten) {
+  <div id="in-hand" class="leaf">
+    <hgroup>
+      <h2 class="headline">{mitten.title}</h2>
+      <p>{wording.whereabouts(play.tonight, mitten)}</p>
+    </hgroup>
+    <h3>"Remembers, from fingertip to cuff"</h3>
+    <div class="stripes">
+      for color in Set.of(play.tonight.pattern(mitten)) { <Stripe mitten={mitten} color={color}/> }
+    </div>
+    if play.tonight.is_single(mitten) { <Crossings mitten={mitten}/> }
+  </div>
+}
+
+view Stripe(mitten: Mitten, color: Color) {
+  <div class="stripe wool-{color.name}">
+    <ul>
+      for row in unravelling.stripe(play.tonight.wool.rows_of(mitten), color) {
+        <li class.at-stake={play.at_stake.has(row)}>{row.memory}</li>
+      }
+    </ul>
+    if play.tonight.is_single(mitten) {
+      <Offer
+        choice={:give_up(mitten, color)}
+        class="small"
+        aria-label="Give up the {color.name} stripe"
+      >
+        "Give up"
+      </Offer>
+    }
+  </div>
+}
+
+view Crossings(mitten: Mitten) {
+  <h3>"Snag the cuff, and cross to"</h3>
+  <div class="crossings">
+    for crossing in room.crossings key (crossing.from, crossing.to) {
+      to = crossing.other_end(play.tonight.place_of(mitten)) else continue
+      <Offer choice={:cross(mitten, to)} class="crossing" aria-label="Cross to {to.title}">
+        {to.title}
+        <small>
+          {crossing.rows.with_noun("row", "rows")}
+          if play.tonight.would_scorch(mitten, to) { " + 1 scorched" }
+        </small>
+      </Offer>
+    }
+  </div>
+}

@@ -1,0 +1,47 @@
+#reckoning {
+  padding: 1rem;
+  border: 1px solid var(--ink);
+  outline: none;
+  background: white;
+  box-shadow: 4px 4px 0 var(--rule);
+}
+
+#price {
+  color: var(--ink);
+  font-weight: 700;
+}
+
+ul {
+  display: grid;
+  gap: 0.6rem;
+  margin: 0;
+  padding: 0;
+  list-style: none;
+}
+
+li {
+  margin: 0;
+  padding-left: 0.65rem;
+  border-left: 0.5rem solid var(--wool);
+  font: 1rem/1.3 var(--font-heading);
+}
+
+b { display: block }
+
+.answers {
+  display: grid;
+  grid-template-columns: 1fr auto;
+  gap: 0.4rem;
+}
+
+/* With the panels stacked, the cost comes up from the bottom, wherever the choice was proposed. */
+@media (max-width: 860px) {
+  #reckoning {
+    position: fixed;
+    inset: auto 0.5rem 0.5rem;
+    z-index: 5;
+    max-height: 75dvh;
+    overflow-y: auto;
+    box-shadow: 0 0 2rem #0007;
+  }
+}

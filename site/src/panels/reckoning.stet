@@ -1,0 +1,64 @@
+// What a proposed choice would cost, shown before it's made.
+import ../play
+import ../rules/night { Choice, Night }
+import ../rules/planner
+import ../rules/week
+import ./wording
+
+pub view Reckoning(choice: Choice) {
+  live cost = play.tonight.cost(choice)
+  live after = play.tonight.after([choice])
+
+  <div id="reckoning" class="leaf" role="group" aria-label="The cost" tabindex="-1" autofocus>
+    <h2 class="headline">{wording.describe(choice)}</h2>
+    <h3 id="price">{wording.price(@cost)}</h3>
+    <Caveat choice={choice}/>
+    if not @cost.rows.is_empty() {
+      <ul aria-label="What would be forgotten">
+        for row in @cost.rows {
+          <li class="wool-{row.color.name}"><b>{row.memory}</b></li>
+        }
+      </ul>
+    }
+    if @after is some(after) { <Outlook night={after}/> }
+    <div class="answers">
+      // The second half of a double click mustn't accept a cost that the first half only just
+      // showed.
+      <button class="primary" on.click={if event.click_count <= 1 { play.confirm() }}>
+        {wording.confirmation(choice)}
+      </button>
+      <button on.click={play.withdraw()}>"Not yet"</button>
+    </div>
+  </div>
+}
+
+view Caveat(choice: Choice) {
+  match choice {
+    :cross(mitten, to) if play.tonight.would_scorch(mitten, to) => <p id="caveat">
+      "The radiator is hot until {week.clock_time(play.tonight.day.cools_at)}, and will scorch off the fingertip too."
+    </p>
+    :pair(_, _) => <p id="caveat">
+      "They'll both be kept, and neither will move or unravel again."
+    </p>
+    :knit_twin(mitten) => <p id="caveat">
+      "It takes {play.tonight.pattern(mitten).size} rows of yarn off the floor. The needles can only be used once."
+    </p>
+    else => {}
+  }
+}
+
+view Outlook(night: Night) {
+  live is_hopeful = planner.best_plan(night, planner.rescues(night)) is not none
+
+  <p id="outlook" class.ominous={not @is_hopeful}>
+    if night.singles().is_empty() {
+      "All seven will be kept."
+    } else if night.is_over {
+      "{wording.names(night.singles())} will be thrown out."
+    } else if @is_hopeful {
+      "All seven can still be saved after this."
+    } else {
+      "After this, there's no way to save all seven."
+    }
+  </p>
+}

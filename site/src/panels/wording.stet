@@ -1,0 +1,49 @@
+// How the page describes a choice and its cost.
+import ../rules/mittens { Mitten }
+import ../rules/night { Choice, Cost, Night }
+
+// The eighth mitten is named for what it's made of.
+pub const twin_name = "Hank"
+
+pub fn describe(choice: Choice) -> Text {
+  match choice {
+    :cross(mitten, to) => "{mitten.title} crosses to {to.title}"
+    :give_up(mitten, color) => "{mitten.title} gives up the {color.name} stripe"
+    :pair(first, second) => "{first.title} and {second.title} become a pair"
+    :knit_twin(mitten) => "{mitten.title} knits a twin"
+    :wait => "Everyone waits"
+    :end_night => "The caretaker clears the room"
+  }
+}
+
+pub table confirmation(choice: Choice) -> Str {
+  :cross(_, _) or :give_up(_, _) => "Unravel"
+  :pair(_, _)                    => "Pair them"
+  :knit_twin(_)                  => "Knit"
+  :wait                          => "Let the hour pass"
+  :end_night                     => "Let morning come"
+}
+
+pub fn price(cost: Cost) -> Text {
+  time = if cost.hours == 0 { "no time" } else { cost.hours.with_noun("hour", "hours") }
+  rows = if cost.rows.is_empty() { "no rows" } else { cost.rows.size.with_noun("row", "rows") }
+  "Costs {time} and {rows}"
+}
+
+pub fn names(mittens: [Mitten]) -> Text {
+  last = mittens.last() else return "Nobody"
+  others = mittens[..mittens.size - 1].map(mitten => mitten.title).join(", ")
+  if others.is_empty() { last.title } else { "{others} and {last.title}" }
+}
+
+pub fn whereabouts(night: Night, mitten: Mitten) -> Text {
+  match night.company_of(mitten) {
+    :paired(other) => "with {other.title}"
+    :twinned => "with {twin_name}"
+    :single if night.is_over => "thrown out"
+    :single => "at {night.place_of(mitten).title}"
+  }
+}
+
+expect names([:fizz]) == "Fizz"
+expect names([:darn, :eider, :fizz]) == "Darn, Eider and Fizz"
