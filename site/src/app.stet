@@ -10,7 +10,7 @@ view Page() {
       <h1>"Unravel Until We Match"</h1>
       <p id="clock">{week.clock_time(play.tonight.hour)}</p>
     </header>
-    <div class="stage"><Model night={play.tonight}/></div>
+    <Model/>
     <Elevations/>
     <Desk/>
   </main>

@@ -1,5 +1,5 @@
 import test_tabs { css, open_tab, role }
-import ./helpers { cross, elevation, give_up, wait_hours }
+import ./helpers { cross, elevation, give_up, pick, wait_hours }
 
 with test_tabs
 
@@ -13,7 +13,7 @@ test "the night opens on seven whole mittens, no two alike" {
 
 test "a crossing shows its cost first, and then costs just that" {
   tab = open_tab("/")
-  tab.click("Fizz")
+  pick(tab, "Fizz")
   expect tab.texts(css(".crossing small")) == ["2 rows", "1 row", "1 row"]
   tab.click("Cross to the sill")
   expect tab.texts(css("#price")) == ["Costs 1 hour and 2 rows"]
@@ -29,10 +29,10 @@ test "a crossing shows its cost first, and then costs just that" {
 
 test "a choice that's declined, or left for another mitten, costs nothing" {
   tab = open_tab("/")
-  tab.click("Eider")
+  pick(tab, "Eider")
   tab.click("Give up the red stripe")
   expect tab.texts(css("#reckoning li b")) == ["The hand at the hospital"]
-  tab.click(each("Not yet", "Darn"))
+  tab.click(role(:button, each("Not yet", "Darn")))
   expect not tab.is_visible(role(:button, "Unravel"))
     and tab.count(css("#elevations .at-stake")) == 0
   expect elevation(tab, "eider") == "SSPRNNGG" and tab.texts(css("#clock")) == ["7 pm"]
@@ -41,7 +41,7 @@ test "a choice that's declined, or left for another mitten, costs nothing" {
 test "the radiator takes a name while it's hot, and spares whoever waits" {
   tab = open_tab("/")
   wait_hours(tab, 5)
-  tab.click("Biscuit")
+  pick(tab, "Biscuit")
   tab.click("Cross to the cubbies")
   expect tab.has_text(css("#caveat"), "hot until 1 am") and tab.count(css("#heat")) == 1
   expect tab.texts(css("#reckoning li b")) == ["The name Mo", "Being a goalpost"]
@@ -60,7 +60,7 @@ test "two mittens are offered as a pair only once they match" {
   expect tab.texts(css("#price")) == ["Costs no time and no rows"]
   tab.click("Pair them")
   expect tab.texts(css("#elevation-fizz .whereabouts")) == ["with Biscuit"]
-  tab.click("Fizz")
+  pick(tab, "Fizz")
   expect tab.count(css("#in-hand li")) == 6 and tab.count(css("#in-hand button")) == 0
 }
 
@@ -84,7 +84,7 @@ test "the night outlasts a reload, and can be taken back" {
 
 test "a cost is withdrawn when another tab changes the night under it" {
   (tab, other) = (open_tab("/"), open_tab("/"))
-  tab.click("Fizz")
+  pick(tab, "Fizz")
   tab.click("Cross to the sill")
   give_up(other, "Fizz", "green")
   expect not tab.is_visible(role(:button, "Unravel"))

@@ -33,7 +33,7 @@ view Twin() {
   <div id="elevation-twin" class="elevation">
     <Elevation rows={play.tonight.twin}/>
     if play.tonight.twinned() is some(mitten) {
-      <b>{wording.twin_name}</b>
+      <b>{mittens.twin_name}</b>
       <small class="whereabouts">"with {mitten.title}"</small>
     } else {
       <b class="muted">"An eighth"</b>

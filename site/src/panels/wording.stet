@@ -1,9 +1,6 @@
 // How the page describes a choice and its cost.
-import ../rules/mittens { Mitten }
+import ../rules/mittens { Mitten, twin_name }
 import ../rules/night { Choice, Cost, Night }
-
-// The eighth mitten is named for what it's made of.
-pub const twin_name = "Hank"
 
 pub fn describe(choice: Choice) -> Text {
   match choice {

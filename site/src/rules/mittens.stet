@@ -11,6 +11,9 @@ pub table Mitten | title: Str | child: Str {
   gosling        | "Gosling"  | "Bea"
 }
 
+// The eighth mitten is named for what it's made of.
+pub const twin_name = "Hank"
+
 pub type Color = red | yellow | green | navy | pink | sky
 
 pub Mitten is Json

@@ -68,6 +68,7 @@ pub fn Night.new(day: Day) -> Night {
 pub fn Night.place_of(self, mitten: Mitten) -> Place { @places[Int(mitten)] }
 pub fn Night.company_of(self, mitten: Mitten) -> Company { @company[Int(mitten)] }
 pub fn Night.is_single(self, mitten: Mitten) -> Bool { @company_of(mitten) == :single }
+pub fn Night.is_thrown_out(self, mitten: Mitten) -> Bool { @is_over and @is_single(mitten) }
 pub fn Night.pattern(self, mitten: Mitten) -> List<Color> { pattern_of(@wool.rows_of(mitten)) }
 pub fn Night.hours_left(self) -> Int { last_hour - @hour }
 pub fn Night.is_radiator_hot(self) -> Bool { @hour < @day.cools_at }

@@ -1,0 +1,75 @@
+// The crossings, drawn as dimension lines that are measured in rows.
+import ../play
+import ../rules/night { Choice }
+import ../rules/room { Crossing, Place }
+import ../rules/week
+import ./projection { line_through, perch, project }
+
+// The choice that would take the picked mitten along this crossing, if it can go.
+fn choice_for(crossing: Crossing) -> Choice? {
+  mitten = try play.selected
+  choice = Choice.cross(mitten, try crossing.other_end(play.tonight.place_of(mitten)))
+  if play.is_allowed(choice) { choice } else { none }
+}
+
+pub view CrossingLines() {
+  for i, crossing in room.crossings key i {
+    <path
+      class="line"
+      class.open={choice_for(crossing) is not none}
+      class.considered={choice_for(crossing) is some(choice) and play.considered == choice}
+      d={line_through([perch(crossing.from), perch(crossing.to)])}
+    />
+  }
+  for place in Place.all {
+    <path class="tick" d="M{perch(place).text()} m-4 4 l8 -8 m-8 0 l8 8"/>
+  }
+}
+
+// These go on top of the yarn, so that they can always be read.
+pub view CrossingLabels() {
+  for place in Place.all {
+    <text class="place" transform="translate({perch(place).moved(0, 24).text()})">
+      {place.title.replace("the ", "")}
+    </text>
+  }
+  <text
+    id="radiator-label"
+    class="place"
+    transform="translate({project(330, 30, 30).text()}) rotate(12)"
+  >
+    if play.tonight.is_radiator_hot() {
+      "hot until {week.clock_time(play.tonight.day.cools_at)}"
+    } else {
+      "cold"
+    }
+  </text>
+  for i, crossing in room.crossings key i { <Length crossing={crossing}/> }
+}
+
+// The choices panel has a button for each of these, so they're only for the pointer.
+view Length(crossing: Crossing) {
+  live choice = choice_for(crossing)
+
+  <g
+    id="from-{crossing.from.name}-to-{crossing.to.name}"
+    class="length"
+    class.open={@choice is not none}
+    transform="translate({perch(crossing.from).toward(perch(crossing.to), label_share(crossing)).text()})"
+    on.click={if @choice is some(choice) { play.propose(choice) }}
+    on.pointerenter={play.glimpse(@choice)}
+    on.pointerleave={play.glimpse(none)}
+  >
+    <circle r={if @choice is none { 10 } else { 15 }}/>
+    <text y="4.5">"{crossing.rows}"</text>
+  </g>
+}
+
+// A label is halfway along its line, unless a mitten would be standing in front of it there.
+fn label_share(crossing: Crossing) -> F64 {
+  match (crossing.from, crossing.to) {
+    (:trunk, :cubbies) => 0.62
+    (:sill, :stool) => 0.58
+    else => 0.5
+  }
+}

@@ -1,0 +1,32 @@
+.stray {
+  cursor: pointer;
+  transition: translate 1.2s linear;
+}
+
+#stray-twin {
+  cursor: default;
+  animation: appear 1.5s both;
+}
+
+.body { transition: scale 0.5s, rotate 0.5s }
+.picked .body { animation: sway 2.4s ease-in-out infinite }
+.safe .body { rotate: -5deg }
+.left-hand .body { rotate: 5deg; scale: -1 1 }
+.binned .body { rotate: 14deg; scale: 0.6 }
+.binned:nth-child(odd) .body { rotate: -14deg }
+.binned .tag, .binned .shadow { opacity: 0 }
+
+.tag rect {
+  fill: white;
+  stroke: var(--ink);
+  stroke-width: 0.7;
+}
+
+.stray .tag text { font: italic 17px var(--font-heading) }
+.picked .tag rect { fill: var(--ink) }
+.picked .tag text { fill: white }
+
+@keyframes sway {
+  0%, 100% { transform: rotate(-3deg) }
+  50% { transform: rotate(3deg) }
+}
