@@ -1,6 +1,6 @@
 import test_tabs { BrowserTab, css }
 
-const colors = ["red", "yellow", "green", "navy", "pink", "sky"]
+pub const colors = ["red", "yellow", "green", "navy", "pink", "sky"]
 
 // The initials beside an elevation, after checking them against its wool and its measurement.
 pub fn elevation(tab: BrowserTab, name: Str) -> Text {

@@ -6,6 +6,7 @@ import ./figure { Figure }
 import ./furniture { Furniture }
 import ./shell { FarWalls, NearWalls }
 import ./strays { Strays }
+import ./yarn { Yarn }
 
 pub view Model() {
   <div class="stage" class.morning={play.tonight.is_over}>
@@ -20,6 +21,7 @@ pub view Model() {
         <Furniture is_radiator_hot={play.tonight.is_radiator_hot()}/>
         <NearWalls/>
         <CrossingLines/>
+        <Yarn turns={play.turns} wool={play.tonight.wool}/>
         <Figure hour={play.tonight.hour}/>
         <CrossingLabels/>
         <Strays/>

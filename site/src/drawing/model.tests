@@ -29,3 +29,23 @@ test "the figure, the wall clock and the radiator follow the hour" {
   expect tab.texts(css("#radiator-label")) == ["cold"]
   expect (tab.attribute(css("#hour-hand"), "style") else "").contains("-450deg")
 }
+
+test "every row that's lost lies on the floor, until the twin takes it up" {
+  tab = open_tab("/")
+  expect tab.texts(css("#tally .term")) == ["56 in mittens", "0 on the floor"]
+  cross(tab, "Admiral", "basket")
+  give_up(tab, "Darn", "sky")
+  give_up(tab, "Darn", "yellow")
+  expect not tab.is_visible("Admiral knits a twin")
+  give_up(tab, "Eider", "red")
+  expect tab.texts(css("#tally .term")) == ["48 in mittens", "8 on the floor"]
+  expect helpers.colors.map(color => tab.count(css(".strand.wool-{color}"))) == [1, 2, 2, 0, 1, 2]
+
+  tab.click("Admiral knits a twin")
+  tab.click("Knit")
+  expect elevation(tab, "twin") == "SSYYR" and elevation(tab, "admiral") == "SSYYR"
+  expect tab.count(css("#stray-twin .course")) == 5
+  expect tab.texts(css("#tally .term")) == ["48 in mittens", "3 on the floor", "5 in Hank"]
+  expect tab.count(css("#tally i")) == 56
+  expect helpers.colors.map(color => tab.count(css(".strand.wool-{color}"))) == [0, 0, 2, 0, 1, 0]
+}

@@ -4,6 +4,7 @@ header {
   display: flex;
   flex-wrap: wrap;
   align-items: center;
+  justify-content: space-between;
   gap: 0.25rem 1rem;
   padding: 0 0.25rem 0.4rem;
 }

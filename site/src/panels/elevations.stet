@@ -2,11 +2,12 @@
 import ../drawing/elevation { Elevation }
 import ../play
 import ../rules/mittens { Mitten }
+import ./tally { Tally }
 import ./wording
 
 pub view Elevations() {
   <section id="elevations" aria-label="Side elevations">
-    <header><h2>"Side elevations"</h2></header>
+    <header><h2>"Side elevations"</h2><Tally wool={play.tonight.wool}/></header>
     <div class="lineup">
       for mitten in Mitten.all { <Stray mitten={mitten}/> }
       <Twin/>
