@@ -45,7 +45,6 @@
 .model .dimension { fill: none; stroke: var(--margin-ink); stroke-width: 0.8 }
 .model .measurement { fill: var(--margin-ink) }
 .model .note { fill: #555 }
-.model .stencil { fill: #bbb; font-size: 18px; letter-spacing: 0.5em }
 .model .cutout { animation: appear 1.4s both }
 
 .model .snowflake {

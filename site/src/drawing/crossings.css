@@ -27,6 +27,7 @@ text.place {
   text-transform: uppercase;
 }
 
+#radiator-label rect,
 .length circle {
   fill: white;
   stroke: #666;

@@ -26,24 +26,26 @@ pub view CrossingLines() {
   }
 }
 
-// These go on top of the yarn, so that they can always be read.
-pub view CrossingLabels() {
+pub view PlaceNames() {
   for place in Place.all {
     <text class="place" transform="translate({perch(place).moved(0, 24).text()})">
       {place.title.replace("the ", "")}
     </text>
   }
-  <text
-    id="radiator-label"
-    class="place"
-    transform="translate({project(330, 30, 30).text()}) rotate(12)"
-  >
-    if play.tonight.is_radiator_hot() {
-      "hot until {week.clock_time(play.tonight.day.cools_at)}"
-    } else {
-      "cold"
-    }
-  </text>
+  <text class="place" transform="translate({projection.bin.moved(0, 34).text()})">"bin"</text>
+  <g id="radiator-label" transform="translate({project(345, 27, 54).text()}) skewY(11.9)">
+    <rect x="-68" y="-12" width="136" height="17"/>
+    <text class="note" y="1">
+      if play.tonight.is_radiator_hot() {
+        "hot until {week.clock_time(play.tonight.day.cools_at)}"
+      } else {
+        "cold"
+      }
+    </text>
+  </g>
+}
+
+pub view CrossingLengths() {
   for i, crossing in room.crossings key i { <Length crossing={crossing}/> }
 }
 
@@ -68,8 +70,8 @@ view Length(crossing: Crossing) {
 // A label is halfway along its line, unless a mitten would be standing in front of it there.
 fn label_share(crossing: Crossing) -> F64 {
   match (crossing.from, crossing.to) {
-    (:trunk, :cubbies) => 0.62
-    (:sill, :stool) => 0.58
+    (:trunk, :cubbies) | (:boots, :pegs) | (:bench, :sill) => 0.62
+    (:sill, :stool) => 0.42
     else => 0.5
   }
 }

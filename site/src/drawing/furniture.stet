@@ -83,10 +83,10 @@ view Seat(x: F64, y: F64, size: card.Triple) {
 }
 
 view Trunk() {
-  <Shadow x={505} y={148} size={(74, 54, 40)}/>
-  <Block at={(507, 150, 0)} size={(72, 50, 34)}/>
-  <Block at={(505, 148, 34)} size={(76, 54, 10)}/>
-  <Block at={(538, 202, 26)} size={(10, 2, 13)}/>
+  <Shadow x={505} y={198} size={(74, 54, 40)}/>
+  <Block at={(507, 200, 0)} size={(72, 50, 34)}/>
+  <Block at={(505, 198, 34)} size={(76, 54, 10)}/>
+  <Block at={(538, 252, 26)} size={(10, 2, 13)}/>
 }
 
 view Boots() {

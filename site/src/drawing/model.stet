@@ -1,7 +1,7 @@
 // The white card model of the cloakroom, layer by layer.
 import extra/zoomable { Zoomable }
 import ../play
-import ./crossings { CrossingLabels, CrossingLines }
+import ./crossings { CrossingLengths, CrossingLines, PlaceNames }
 import ./figure { Figure }
 import ./furniture { Furniture }
 import ./shell { FarWalls, NearWalls }
@@ -23,8 +23,9 @@ pub view Model() {
         <CrossingLines/>
         <Yarn turns={play.turns} wool={play.tonight.wool}/>
         <Figure hour={play.tonight.hour}/>
-        <CrossingLabels/>
+        <PlaceNames/>
         <Strays/>
+        <CrossingLengths/>
       </svg>
     </Zoomable>
   </div>

@@ -39,7 +39,7 @@ pub table perch(place: Place) -> Point {
   :cubbies => project(525, 22, 84)
   :bench   => project(165, 195, 38)
   :stool   => project(385, 170, 44)
-  :trunk   => project(545, 175, 44)
+  :trunk   => project(545, 225, 44)
   :boots   => project(95, 362, 30)
   :basket  => project(335, 345, 26)
 }

@@ -39,7 +39,6 @@ view Floor(hour: Int) {
     <path class="moonlight" d="M{80 + @drift / 3} 70 h140 l{@drift} 200 h-140 Z"/>
     for board in 1..10 { <path class="floorboard" d="M0 {board * 40} H600"/> }
     <path class="shadow" d="M0 0 H600 V30 H45 V400 H0 Z"/>
-    <text class="stencil" transform="translate(715 215) rotate(-90)">"CORRIDOR"</text>
   </g>
 }
 

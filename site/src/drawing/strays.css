@@ -23,7 +23,7 @@
 }
 
 .stray .tag text { font: italic 17px var(--font-heading) }
-.picked .tag rect { fill: var(--ink) }
+.picked .tag rect { fill: var(--ink); stroke: white }
 .picked .tag text { fill: white }
 
 @keyframes sway {

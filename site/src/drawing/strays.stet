@@ -1,7 +1,8 @@
 // The mittens, where they stand in the model.
 import ../play
-import ../rules/mittens { Mitten, Row }
+import ../rules/mittens { Mitten, Row, twin_name }
 import ../rules/night { Night }
+import ../rules/room { Place }
 import ./knitting { Knitted }
 import ./projection { Point, perch }
 
@@ -17,15 +18,15 @@ fn is_left_hand(night: Night, mitten: Mitten) -> Bool {
   }
 }
 
-// Those at one place stand in a line, with partners side by side. The twin's gap is a none.
-fn line_beside(night: Night, mitten: Mitten) -> List<Mitten?> {
-  var line = List<Mitten?>()
-  for other in Mitten.all.filter(it => night.place_of(it) == night.place_of(mitten)) {
-    if line.has(other) { continue }
-    line.push(other)
-    match night.company_of(other) {
-      :paired(partner) => line.push(partner)
-      :twinned => line.push(none)
+// Those at one place stand in a line, with partners side by side. This gives their names.
+fn line_at(night: Night, place: Place) -> List<Text> {
+  var line = List<Text>()
+  for mitten in Mitten.all.filter(it => night.place_of(it) == place) {
+    if line.has(mitten.title) { continue }
+    line.push(mitten.title)
+    match night.company_of(mitten) {
+      :paired(partner) => line.push(partner.title)
+      :twinned => line.push(twin_name)
       :single => {}
     }
   }
@@ -33,21 +34,33 @@ fn line_beside(night: Night, mitten: Mitten) -> List<Mitten?> {
   line
 }
 
-// Every other name is raised, so that neighbors' names don't overlap.
-data Stance { at: Point, is_name_raised: Bool }
+fn tag_width(name: Str) -> F64 { F64(name.size) * 8.0 + 12.0 }
+
+// `tag` is where the mitten's name goes, measured from its own foot.
+data Stance { foot: Point, tag: Point }
+
+// The names are wider than the mittens, so they make a line of their own, above the tallest.
+fn stance_in_line(night: Night, place: Place, name: Str) -> Stance {
+  line = line_at(night, place)
+  position = line.find(name) else panic("{name} isn't there")
+  across = (F64(position) - F64(line.size - 1) / 2.0) * spacing
+  widths = line.map(it => tag_width(it))
+  tag_across = widths[..position].sum() + (widths[position] - widths.sum()) / 2.0
+  var tallest = 0.0
+  for mitten in Mitten.all.filter(it => line.has(it.title)) {
+    tallest = max(tallest, knitting.height_of(night.wool.rows_of(mitten)) * mitten_scale)
+  }
+
+  Stance {
+    foot: perch(place).moved(across, across * 0.1),
+    tag: Point { x: tag_across - across, y: -tallest - 15.0 - across * 0.1 },
+  }
+}
 
 fn stance_of(night: Night, mitten: Mitten) -> Stance {
-  if night.is_thrown_out(mitten) {
-    return Stance { at: projection.bin.moved(F64(Int(mitten) - 3) * 4.0, 6), is_name_raised: false }
-  }
-
-  line = line_beside(night, mitten)
-  position = line.find(mitten) else panic("a mitten is at its own place")
-  offset = (F64(position) - F64(line.size - 1) / 2.0) * spacing
-  Stance {
-    at: perch(night.place_of(mitten)).moved(offset, offset * 0.2),
-    is_name_raised: position % 2 == 0 and line.size > 1,
-  }
+  stance = stance_in_line(night, night.place_of(mitten), mitten.title)
+  if not night.is_thrown_out(mitten) { return stance }
+  Stance { ..stance, foot: projection.bin.moved(F64(Int(mitten) - 3) * 4.0, 6) }
 }
 
 pub view Strays() {
@@ -65,36 +78,28 @@ pub view Strays() {
     />
   }
   if play.tonight.twinned() is some(mitten) {
-    beside = stance_of(play.tonight, mitten)
     <Standing
       id="stray-twin"
       class="safe"
-      name={mittens.twin_name}
+      name={twin_name}
       rows={play.tonight.twin}
-      stance={Stance {
-        at: beside.at.moved(spacing, spacing * 0.2),
-        is_name_raised: not beside.is_name_raised,
-      }}
+      stance={stance_in_line(play.tonight, play.tonight.place_of(mitten), twin_name)}
     />
   }
 }
 
 view Standing(name: Str, rows: List<Row>, stance: Stance, ...g) {
   live height = knitting.height_of(rows) * mitten_scale
-  live tag_width = name.size * 8 + 12
 
-  <g class="stray" style.translate="{stance.at.x}px {stance.at.y}px" ...>
+  <g class="stray" style.translate="{stance.foot.x}px {stance.foot.y}px" ...>
     <ellipse class="shadow" cx="6" cy="2" rx="21" ry="6"/>
     <g class="body">
       <g transform="translate(0 {-@height}) scale({mitten_scale})">
         <Knitted rows={rows} at_stake={play.at_stake}/>
       </g>
     </g>
-    <g
-      class="tag"
-      transform="translate(0 {-@height - if stance.is_name_raised { 26.0 } else { 13.0 }})"
-    >
-      <rect x={-@tag_width / 2} y="-9" width={@tag_width} height="19"/>
+    <g class="tag" transform="translate({stance.tag.text()})">
+      <rect x={tag_width(name) / -2.0} y="-9" width={tag_width(name)} height="19"/>
       <text y="5.5">{name}</text>
     </g>
   </g>

@@ -20,7 +20,7 @@ table heap(place: Place) -> Point {
   :cubbies => project(470, 88, 0)
   :bench   => project(185, 275, 0)
   :stool   => project(440, 235, 0)
-  :trunk   => project(560, 258, 0)
+  :trunk   => project(545, 292, 0)
   :boots   => project(190, 325, 0)
   :basket  => project(268, 372, 0)
 }
