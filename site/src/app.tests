@@ -32,6 +32,7 @@ test "a choice that's declined, or left for another mitten, costs nothing" {
   pick(tab, "Eider")
   tab.click("Give up the red stripe")
   expect tab.texts(css("#reckoning li b")) == ["The hand at the hospital"]
+  expect tab.has_text(css("#reckoning q"), "I covered three fingers.")
   tab.click(role(:button, each("Not yet", "Darn")))
   expect not tab.is_visible(role(:button, "Unravel"))
     and tab.count(css("#elevations .at-stake")) == 0

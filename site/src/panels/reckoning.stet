@@ -3,6 +3,7 @@ import ../play
 import ../rules/night { Choice, Night }
 import ../rules/planner
 import ../rules/week
+import ../story/memories
 import ./wording
 
 pub view Reckoning(choice: Choice) {
@@ -16,7 +17,7 @@ pub view Reckoning(choice: Choice) {
     if not @cost.rows.is_empty() {
       <ul aria-label="What would be forgotten">
         for row in @cost.rows {
-          <li class="wool-{row.color.name}"><b>{row.memory}</b></li>
+          <li class="wool-{row.color.name}"><b>{row.memory}</b><q>{memories.telling(row)}</q></li>
         }
       </ul>
     }

@@ -1,14 +1,14 @@
 // The seven strays, and the rows that they were knitted with.
 import json { Json }
 
-pub table Mitten | title: Str | child: Str {
-  admiral        | "Admiral"  | "Tobias"
-  biscuit        | "Biscuit"  | "Mo"
-  cashmere       | "Cashmere" | "Ottilie"
-  darn           | "Darn"     | "Ruth"
-  eider          | "Eider"    | "Ines"
-  fizz           | "Fizz"     | "Kofi"
-  gosling        | "Gosling"  | "Bea"
+pub table Mitten | title: Str {
+  admiral        | "Admiral"
+  biscuit        | "Biscuit"
+  cashmere       | "Cashmere"
+  darn           | "Darn"
+  eider          | "Eider"
+  fizz           | "Fizz"
+  gosling        | "Gosling"
 }
 
 // The eighth mitten is named for what it's made of.
