@@ -32,10 +32,10 @@ body {
 main {
   display: grid;
   grid-template:
-    "masthead masthead" auto
-    "stage desk" minmax(0, 1fr)
-    "elevations desk" auto
-    / minmax(0, 1fr) 22.5rem;
+    "masthead masthead masthead" auto
+    "talk stage desk" minmax(0, 1fr)
+    "talk elevations desk" auto
+    / clamp(15rem, 21vw, 26rem) minmax(0, 1fr) clamp(20rem, 22vw, 25rem);
   gap: 1px;
   height: 100dvh;
   min-height: 40rem;
@@ -44,14 +44,17 @@ main {
 
 #masthead,
 #elevations,
+#talk,
 #desk { background: var(--sheet) }
 
 #masthead { grid-area: masthead }
 .stage { grid-area: stage }
 #elevations { grid-area: elevations }
 #desk { grid-area: desk }
+#talk { grid-area: talk }
 
 h1 {
+  margin: 0;
   font: italic 400 1.6rem var(--font-heading);
   letter-spacing: 0;
 }
@@ -59,6 +62,7 @@ h1 {
 /* Headings are lettered like the labels on a drawing. */
 h2,
 h3 {
+  margin: 0;
   font: 400 0.7rem/1.4 var(--font-drafting);
   letter-spacing: 0.12em;
   text-transform: uppercase;

@@ -1,6 +1,7 @@
 import ./drawing/model { Model }
 import ./panels/desk { Desk }
 import ./panels/elevations { Elevations }
+import ./panels/talk { Talk }
 import ./play
 import ./rules/week
 
@@ -13,5 +14,6 @@ view Page() {
     <Model/>
     <Elevations/>
     <Desk/>
+    <Talk/>
   </main>
 }

@@ -91,3 +91,13 @@ test "a cost is withdrawn when another tab changes the night under it" {
   expect not tab.is_visible(role(:button, "Unravel"))
   expect elevation(tab, "fizz") == "YYRNNP"
 }
+
+test "the pointer marks the rows at stake when it moves to a choice, and not when one appears under it" {
+  tab = open_tab("/")
+  pick(tab, "Eider")
+  tab.point_at("Give up the navy stripe", 10.0, 10.0)
+  expect tab.texts(css("#in-hand .at-stake")) == ["The good news", "One snowflake, carried"]
+  tab.click("Give up the navy stripe")
+  tab.press_in("Not yet", "enter")
+  expect tab.count(css("#in-hand li")) == 8 and tab.count(css(".at-stake")) == 0
+}
