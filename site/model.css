@@ -4,6 +4,13 @@
   --margin-ink: #b9b9b9;
   --sky: #2b2b2b;
   background: #252525 radial-gradient(ellipse at 50% 55%, #ffffff1c, transparent 70%);
+  transition: background-color 2s;
+}
+
+.stage.morning {
+  --margin-ink: #444;
+  --sky: #dcdcdc;
+  background-color: #cfcfcf;
 }
 
 .model {

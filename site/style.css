@@ -28,26 +28,29 @@ body {
   color: var(--ink);
 }
 
-/* The page is one drawing sheet, ruled into panels. */
 main {
   display: grid;
+  grid-template: auto minmax(0, 1fr) / minmax(0, 1fr);
+  height: 100dvh;
+  min-height: 34rem;
+}
+
+.drawing-sheet {
+  display: grid;
   grid-template:
-    "masthead masthead masthead" auto
     "talk stage desk" minmax(0, 1fr)
     "talk elevations desk" auto
     / clamp(15rem, 21vw, 26rem) minmax(0, 1fr) clamp(20rem, 22vw, 25rem);
   gap: 1px;
-  height: 100dvh;
-  min-height: 40rem;
+  margin: 0;
+  padding: 0;
   background: var(--ink);
 }
 
-#masthead,
 #elevations,
 #talk,
 #desk { background: var(--sheet) }
 
-#masthead { grid-area: masthead }
 .stage { grid-area: stage }
 #elevations { grid-area: elevations }
 #desk { grid-area: desk }

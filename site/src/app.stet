@@ -1,19 +1,21 @@
+// Seven odd mittens have one night to become pairs. README.md says how the code is laid out.
+import widgets/dialog
+import widgets/tabs
 import ./drawing/model { Model }
 import ./panels/desk { Desk }
 import ./panels/elevations { Elevations }
+import ./panels/masthead { Masthead }
 import ./panels/talk { Talk }
-import ./play
-import ./rules/week
 
 view Page() {
   <main class="light">
-    <header id="masthead">
-      <h1>"Unravel Until We Match"</h1>
-      <p id="clock">{week.clock_time(play.tonight.hour)}</p>
-    </header>
-    <Model/>
-    <Elevations/>
-    <Desk/>
-    <Talk/>
+    <Masthead/>
+    <tabs.Panel id="week" class="drawing-sheet">
+      <Model/>
+      <Elevations/>
+      <Desk/>
+      <Talk/>
+    </tabs.Panel>
+    <dialog.ConfirmDialog/>
   </main>
 }

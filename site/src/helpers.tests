@@ -1,4 +1,4 @@
-import test_tabs { BrowserTab, css }
+import test_tabs { BrowserTab, css, role }
 
 pub const colors = ["red", "yellow", "green", "navy", "pink", "sky"]
 
@@ -35,4 +35,14 @@ pub fn wait_hours(tab: BrowserTab, hours: Int) {
     tab.click("Wait an hour")
     tab.click("Let the hour pass")
   }
+}
+
+pub fn pair(tab: BrowserTab, names: Str) {
+  tab.click(role(:button, "{names} become a pair"))
+  tab.click("Pair them")
+}
+
+pub fn end_night(tab: BrowserTab) {
+  tab.click("Lie still for the caretaker")
+  tab.click("Let morning come")
 }

@@ -1,13 +1,16 @@
 // The page's state. A choice is first proposed, which shows its cost, and only then confirmed.
 import storage
+import widgets/dialog
 import ./rules/diary { Diary }
 import ./rules/mittens { Mitten, Row }
 import ./rules/night { Choice }
+import ./rules/week { Day }
 
 live diary = storage.slot("diary", Diary {}, on.outside_change: let_go())
 
 pub live turns = @diary.value.turns()
 pub live tonight = @diary.value.night()
+pub live records = @diary.value.records
 
 pub var selected: Mitten? = none
 pub var proposal: Choice? = none
@@ -59,4 +62,26 @@ pub fn confirm() {
 pub fn take_back() {
   withdraw()
   @diary.change(it => it.take_back())
+}
+
+// Each night keeps its own progress, so turning to another loses nothing.
+pub fn turn_to(day: Day) {
+  let_go()
+  @diary.change(it => it.day = day)
+}
+
+pub action start_over() {
+  skip if running
+
+  day = @tonight.day
+  is_sure = await dialog.confirm(
+    "Begin {day.title} night again?",
+    detail: "Tonight's choices will be gone. Your best ending is kept.",
+    accept: "Begin again",
+  )
+
+  // Another tab may have turned to a different night while the question was open.
+  if not is_sure or @tonight.day != day { return }
+  let_go()
+  @diary.change(it => it.start_over())
 }

@@ -2,6 +2,7 @@
 import icons { Icon }
 import ../play
 import ./in_hand { InHand }
+import ./morning { Morning }
 import ./notes { Notes }
 import ./offer { Offer }
 import ./reckoning { Reckoning }
@@ -12,6 +13,8 @@ pub view Desk() {
     <div class="papers">
       if play.proposal is some(choice) {
         <Reckoning key={wording.describe(choice)} choice={choice}/>
+      } else if play.tonight.is_over and play.selected is none {
+        <Morning night={play.tonight}/>
       } else {
         <Openings/>
         if play.selected is some(mitten) {
@@ -27,6 +30,9 @@ pub view Desk() {
       <button class="small" disabled={play.turns.is_empty()} on.click={play.take_back()}>
         <Icon name={icons.undo_2}/>"Take back"
       </button>
+      <button class="small" disabled={play.turns.is_empty()} on.click={play.start_over()}>
+        <Icon name={icons.rotate_ccw}/>"Start over"
+      </button>
     </footer>
   </section>
 }
@@ -34,12 +40,13 @@ pub view Desk() {
 // Whatever can be done at once and for nothing comes first, so that it isn't missed.
 view Openings() {
   live pairings = play.tonight.pairings()
+  live is_all_done =
+    play.tonight.singles().is_empty() or (play.tonight.hours_left() == 0 and @pairings.is_empty())
 
   for choice in @pairings key wording.describe(choice) {
     <Offer choice={choice} class="primary">{wording.describe(choice)}</Offer>
   }
-  if play.tonight.singles().is_empty()
-      or (play.tonight.hours_left() == 0 and @pairings.is_empty()) {
+  if @is_all_done and play.is_allowed(:end_night) {
     <Offer choice={:end_night} class="primary">"Lie still for the caretaker"</Offer>
   }
 }

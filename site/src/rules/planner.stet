@@ -151,10 +151,15 @@ pub fn best_plan(night: Night, options: [Rescue]) -> Plan? {
   Plan { choices: draft.route.choices(night) + draft.pairings.reversed(), memories: draft.memories }
 }
 
+fn plan_from_dusk(day: Day) -> Plan? { best_plan(Night(day), rescues(Night(day))) }
+
+pub fn most_memories(day: Day) -> Int {
+  plan_from_dusk(day)?.memories else panic("every night has a plan")
+}
+
 fn ends_with_all_saved(day: Day) -> Bool {
-  dusk = Night(day)
-  plan = best_plan(dusk, rescues(dusk)) else return false
-  dawn = dusk.after(plan.choices + [:end_night]) else return false
+  plan = plan_from_dusk(day) else return false
+  dawn = Night(day).after(plan.choices + [:end_night]) else return false
   dawn.is_over and dawn.singles().is_empty()
 }
 

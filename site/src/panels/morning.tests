@@ -1,0 +1,87 @@
+import test_tabs { BrowserTab, css, open_tab, role }
+import ../helpers { cross, elevation, end_night, give_up, pair, wait_hours }
+
+with test_tabs
+
+// This takes seven hours, and leaves Admiral on the trunk.
+fn pair_six_on_monday(tab: BrowserTab) {
+  cross(tab, "Fizz", "sill")
+  give_up(tab, "Biscuit", "sky")
+  pair(tab, "Biscuit and Fizz")
+  cross(tab, "Cashmere", "bench")
+  give_up(tab, "Cashmere", "navy")
+  give_up(tab, "Darn", "sky")
+  pair(tab, "Cashmere and Darn")
+  cross(tab, "Eider", "stool")
+  give_up(tab, "Gosling", "yellow")
+  pair(tab, "Eider and Gosling")
+}
+
+fn save_admiral(tab: BrowserTab, route: [Str]) {
+  for place in route { cross(tab, "Admiral", place) }
+  give_up(tab, "Admiral", "red")
+  tab.click("Admiral knits a twin")
+  tab.click("Knit")
+  end_night(tab)
+}
+
+test "Monday can end with all seven saved, and a worse ending doesn't replace the record" {
+  tab = open_tab("/")
+  pair_six_on_monday(tab)
+  save_admiral(tab, ["stool", "basket"])
+  expect tab.is_visible("All seven were kept.")
+  expect tab.texts(css("figcaption"))
+    == ["Admiral & Hank", "Biscuit & Fizz", "Cashmere & Darn", "Eider & Gosling"]
+  expect tab.count(css("#morning .course")) == 46 and tab.count(css(".binned")) == 0
+  expect tab.texts(css("#score")) == [
+    "41 of 56 memories came through, with 7 of the 7 children's names. Nobody could have saved them all and kept more.",
+  ]
+
+  for _ in 0..5 { tab.click("Take back") }
+  save_admiral(tab, ["basket"])
+  expect tab.texts(css("#score")) == [
+    "40 of 56 memories came through, with 7 of the 7 children's names. It can be done with 41 kept.",
+  ]
+  expect tab.texts(role(:tab)) == ["Mon 41", "Tue", "Wed", "Thu", "Fri"]
+
+  tab.click("On to Tuesday night")
+  expect elevation(tab, "fizz") == "YYRNNGGP"
+  expect tab.texts(css("#elevation-fizz .whereabouts")) == ["at the sill"]
+}
+
+test "at seven the singles are thrown out, after a warning, and the pairs are kept" {
+  tab = open_tab("/")
+  cross(tab, "Fizz", "sill")
+  give_up(tab, "Fizz", "yellow")
+  give_up(tab, "Biscuit", "sky")
+  give_up(tab, "Biscuit", "yellow")
+  wait_hours(tab, 8)
+  expect tab.is_disabled("Wait an hour")
+  pair(tab, "Biscuit and Fizz")
+  tab.click("Lie still for the caretaker")
+  expect tab.is_visible("Admiral, Cashmere, Darn, Eider and Gosling will be thrown out.")
+  tab.click("Let morning come")
+
+  expect tab.count(css(".binned")) == 5 and tab.texts(css("figcaption")) == ["Biscuit & Fizz"]
+  expect tab.texts(css("#elevation-darn .whereabouts")) == ["thrown out"]
+  expect tab.texts(css("#score")) == [
+    "8 of 56 memories came through, with 0 of the 7 children's names. There is a way to save everyone.",
+  ]
+  expect tab.count(css(".scene:last-child .gap")) == 2 and not tab.has_text(css("#talk"), "KOFI")
+  expect tab.texts(role(:tab)).first() == "Mon" and not tab.is_visible("On to Tuesday night")
+}
+
+test "each night keeps its own progress, and starting over asks first" {
+  tab = open_tab("/")
+  wait_hours(tab, 3)
+  tab.click("Wait an hour")
+  tab.click("Fri")
+  expect tab.texts(css("#hours-left")) == ["12 hours left"] and tab.count(css("#reckoning")) == 0
+  tab.click("Mon")
+  tab.click("Start over")
+  tab.click("Cancel")
+  expect tab.texts(css("#hours-left")) == ["9 hours left"] and tab.count(css(".spent")) == 3
+  tab.click("Start over")
+  tab.click("Begin again")
+  expect tab.texts(css("#clock")) == ["7 pm"] and tab.count(css(".scene")) == 1
+}
