@@ -24,7 +24,7 @@ test "a crossing shows its cost first, and then costs just that" {
   tab.click("Unravel")
   expect elevation(tab, "fizz") == "YYRNNG" and tab.texts(css("#clock")) == ["8 pm"]
   expect tab.texts(css("#elevation-fizz .whereabouts")) == ["at the sill"]
-  expect tab.texts(css("#in-hand li")).last() == "The pigeon's heartbeat"
+  expect tab.texts(css(".stripe li")).last() == "The pigeon's heartbeat"
 }
 
 test "a choice that's declined, or left for another mitten, costs nothing" {
@@ -62,7 +62,7 @@ test "two mittens are offered as a pair only once they match" {
   tab.click("Pair them")
   expect tab.texts(css("#elevation-fizz .whereabouts")) == ["with Biscuit"]
   pick(tab, "Fizz")
-  expect tab.count(css("#in-hand li")) == 6 and tab.count(css("#in-hand button")) == 0
+  expect tab.count(css(".stripe li")) == 6 and tab.count(css("#in-hand button")) == 0
 }
 
 test "a choice that would doom someone says so beforehand" {
@@ -99,5 +99,18 @@ test "the pointer marks the rows at stake when it moves to a choice, and not whe
   expect tab.texts(css("#in-hand .at-stake")) == ["The good news", "One snowflake, carried"]
   tab.click("Give up the navy stripe")
   tab.press_in("Not yet", "enter")
-  expect tab.count(css("#in-hand li")) == 8 and tab.count(css(".at-stake")) == 0
+  expect tab.count(css(".stripe li")) == 8 and tab.count(css(".at-stake")) == 0
+}
+
+test "a suggestion shows its cost like any other choice, and there's none once it's too late" {
+  tab = open_tab("/")
+  cross(tab, "Fizz", "sill")
+  give_up(tab, "Biscuit", "sky")
+  tab.click("Suggest")
+  expect tab.texts(css("#reckoning h2")) == ["Biscuit and Fizz become a pair"]
+  expect tab.texts(css("#elevation-fizz .whereabouts")) == ["at the sill"]
+  wait_hours(tab, 5)
+  expect tab.is_disabled("Suggest") and tab.count(css("#too-late")) == 1
+  for _ in 0..5 { tab.click("Take back") }
+  expect not tab.is_disabled("Suggest") and tab.count(css("#too-late")) == 0
 }

@@ -4,6 +4,7 @@ import widgets/dialog
 import ./rules/diary { Diary }
 import ./rules/mittens { Mitten, Row }
 import ./rules/night { Choice }
+import ./rules/planner
 import ./rules/week { Day }
 
 live diary = storage.slot("diary", Diary {}, on.outside_change: let_go())
@@ -11,6 +12,8 @@ live diary = storage.slot("diary", Diary {}, on.outside_change: let_go())
 pub live turns = @diary.value.turns()
 pub live tonight = @diary.value.night()
 pub live records = @diary.value.records
+pub live rescues = planner.rescues(@tonight)
+pub live best_plan = planner.best_plan(@tonight, @rescues)
 
 pub var selected: Mitten? = none
 pub var proposal: Choice? = none
@@ -40,6 +43,10 @@ pub fn propose(choice: Choice) {
   if not is_allowed(choice) { return }
   @proposal = choice
   @selected = choice.payer() else @selected
+}
+
+pub fn suggest() {
+  if @best_plan is some(plan) { propose(plan.next_choice()) }
 }
 
 pub fn withdraw() {

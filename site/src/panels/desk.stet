@@ -16,6 +16,11 @@ pub view Desk() {
       } else if play.tonight.is_over and play.selected is none {
         <Morning night={play.tonight}/>
       } else {
+        if play.best_plan is none and not play.tonight.is_over {
+          <p id="too-late" class="ominous">
+            "It's too late to save all seven, unless you take something back."
+          </p>
+        }
         <Openings/>
         if play.selected is some(mitten) {
           <InHand mitten={mitten}/>
@@ -27,6 +32,13 @@ pub view Desk() {
     </div>
     <footer>
       <Offer choice={:wait} class="small"><Icon name={icons.hourglass}/>"Wait an hour"</Offer>
+      <button
+        class="small"
+        disabled={play.best_plan is none or play.tonight.is_over}
+        on.click={play.suggest()}
+      >
+        <Icon name={icons.lightbulb}/>"Suggest"
+      </button>
       <button class="small" disabled={play.turns.is_empty()} on.click={play.take_back()}>
         <Icon name={icons.undo_2}/>"Take back"
       </button>

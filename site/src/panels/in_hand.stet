@@ -3,6 +3,7 @@ import ../play
 import ../rules/mittens { Color, Mitten }
 import ../rules/room
 import ../rules/unravelling
+import ./matches { Matches }
 import ./offer { Offer }
 import ./wording
 
@@ -16,7 +17,10 @@ pub view InHand(mitten: Mitten) {
     <div class="stripes">
       for color in Set.of(play.tonight.pattern(mitten)) { <Stripe mitten={mitten} color={color}/> }
     </div>
-    if play.tonight.is_single(mitten) { <Crossings mitten={mitten}/> }
+    if play.tonight.is_single(mitten) {
+      <Crossings mitten={mitten}/>
+      <Matches mitten={mitten}/>
+    }
   </div>
 }
 

@@ -27,11 +27,12 @@ pub fn price(cost: Cost) -> Text {
   "Costs {time} and {rows}"
 }
 
-pub fn names(mittens: [Mitten]) -> Text {
-  last = mittens.last() else return "Nobody"
-  others = mittens[..mittens.size - 1].map(mitten => mitten.title).join(", ")
-  if others.is_empty() { last.title } else { "{others} and {last.title}" }
+pub fn listed(items: [Text]) -> Text {
+  if items.size < 2 { return items.join("") }
+  "{items[..items.size - 1].join(", ")} and {items[items.size - 1]}"
 }
+
+pub fn names(strays: [Mitten]) -> Text { listed(strays.map(mitten => "{mitten.title}")) }
 
 pub fn whereabouts(night: Night, mitten: Mitten) -> Text {
   match night.company_of(mitten) {

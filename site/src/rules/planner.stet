@@ -10,6 +10,15 @@ pub data Rescue { mitten: Mitten, partner: Mitten?, pattern: List<Color>, route:
 
 pub data Plan { choices: List<Choice>, memories: Int }
 
+// A pair that has nothing left to do needn't wait for the others.
+pub fn Plan.next_choice(self) -> Choice {
+  busy = @choices.filter_map(choice => choice.payer())
+  ready = @choices.first_where(
+    choice => choice is :pair(first, second) and not busy.has(first) and not busy.has(second)
+  )
+  ready else @choices.first() else :end_night
+}
+
 pub fn Rescue.saves(self, mitten: Mitten) -> Bool { @mitten == mitten or @partner == mitten }
 
 // Every rescue that there's still time for, if it had the rest of the night to itself.

@@ -70,3 +70,17 @@ test "the closest match is the longest pattern that both can reach, in the fewes
   expect rescue.route.hours() == 2
   expect closest_match(options, :gosling, none)?.pattern.size == 7
 }
+
+test "following the suggestions ends as well as promised, even after a choice of one's own" {
+  set_time_limit(120s)
+  var night = Night(each(Day.all))
+  expect night.choose(
+    each(Choice.wait, Choice.give_up(:darn, :red), Choice.give_up(:biscuit, :sky))
+  )
+  promised = plan_for(night)?.memories else return
+  while not night.is_over {
+    expect night.choose(plan_for(night)?.next_choice() else panic("the plan ran out"))
+  }
+
+  expect night.singles().is_empty() and night.memories_saved() == promised
+}

@@ -1,0 +1,58 @@
+// Who the picked mitten could still be made to match, and what the two would be left with.
+import ../play
+import ../rules/mittens { Color, Mitten }
+import ../rules/planner { Rescue }
+import ./wording
+
+fn matches_for(mitten: Mitten) -> List<Rescue> {
+  var partners: List<Mitten?> =
+    Mitten.all.filter(other => other != mitten).map(other => some(other))
+  partners.push(none)
+  partners
+    .filter_map(partner => planner.closest_match(play.rescues, mitten, partner))
+    .sorted_by(rescue => (-rescue.pattern.size, rescue.route.hours()))
+}
+
+fn partner_name(rescue: Rescue, mitten: Mitten) -> Text {
+  partner = rescue.partner else return "A twin"
+  if partner == mitten { rescue.mitten.title } else { partner.title }
+}
+
+pub view Matches(mitten: Mitten) {
+  live found = matches_for(mitten)
+
+  <h3>"Could match, at best"</h3>
+  if @found.is_empty() { <p>"Nobody, in the time that's left."</p> }
+  <ul id="matches">
+    for rescue in @found key partner_name(rescue, mitten) {
+      <li>
+        <span>"{partner_name(rescue, mitten)} "</span>
+        <span
+          class="swatch"
+          role="img"
+          aria-label={rescue.pattern.map(color => color.name).join(", ")}
+        >
+          for i, color in rescue.pattern key i { <i class="wool-{color.name}"></i> }
+        </span>
+        <small>"{rescue.pattern.size} rows, in {rescue.route.hours()} h"</small>
+      </li>
+    }
+  </ul>
+  if planner.closest_match(play.rescues, mitten, none) is some(rescue) {
+    <Lacking pattern={rescue.pattern}/>
+  }
+}
+
+view Lacking(pattern: List<Color>) {
+  live floor = play.tonight.wool.rows(:on_floor)
+  live lacking = Set.of(pattern).keys().filter_map(color => {
+    short = pattern.count(it => it == color) - @floor.count(row => row.color == color)
+    if short > 0 { some("{short} {color.name}") } else { none }
+  })
+
+  if not @lacking.is_empty() {
+    <p id="lacking" class="muted">
+      "For a twin, the floor still needs {wording.listed(@lacking)}."
+    </p>
+  }
+}
