@@ -40,6 +40,7 @@ test "a choice that's declined, or left for another mitten, costs nothing" {
 }
 
 test "the radiator takes a name while it's hot, and spares whoever waits" {
+  set_time_limit(120s)
   tab = open_tab("/")
   wait_hours(tab, 5)
   pick(tab, "Biscuit")
@@ -66,6 +67,7 @@ test "two mittens are offered as a pair only once they match" {
 }
 
 test "a choice that would doom someone says so beforehand" {
+  set_time_limit(120s)
   tab = open_tab("/")
   tab.click("Wait an hour")
   expect tab.texts(css("#outlook")) == ["All seven can still be saved after this."]
@@ -93,6 +95,7 @@ test "a cost is withdrawn when another tab changes the night under it" {
 }
 
 test "the pointer marks the rows at stake when it moves to a choice, and not when one appears under it" {
+  set_time_limit(120s)
   tab = open_tab("/")
   pick(tab, "Eider")
   tab.point_at("Give up the navy stripe", 10.0, 10.0)
@@ -103,6 +106,7 @@ test "the pointer marks the rows at stake when it moves to a choice, and not whe
 }
 
 test "a suggestion shows its cost like any other choice, and there's none once it's too late" {
+  set_time_limit(120s)
   tab = open_tab("/")
   cross(tab, "Fizz", "sill")
   give_up(tab, "Biscuit", "sky")

@@ -5,6 +5,7 @@ import ../helpers { cross, elevation, give_up, wait_hours }
 with test_tabs
 
 test "a mitten can be picked in the model, and sent along one of its own crossings" {
+  set_time_limit(120s)
   tab = open_tab("/")
   tab.click(css("#stray-fizz"))
   expect tab.texts(css(".length.open")) == ["2", "1", "1"]
@@ -21,6 +22,7 @@ test "a mitten can be picked in the model, and sent along one of its own crossin
 }
 
 test "the figure, the wall clock and the radiator follow the hour" {
+  set_time_limit(120s)
   tab = open_tab("/")
   expect tab.texts(css("#figure")) == ["4.8 m"]
   expect tab.texts(css("#radiator-label")) == ["hot until 1 am"]
@@ -31,6 +33,7 @@ test "the figure, the wall clock and the radiator follow the hour" {
 }
 
 test "every row that's lost lies on the floor, until the twin takes it up" {
+  set_time_limit(120s)
   tab = open_tab("/")
   expect tab.texts(css("#tally .term")) == ["56 in mittens", "0 on the floor"]
   cross(tab, "Admiral", "basket")

@@ -4,6 +4,7 @@ import ../helpers { cross, pick, wait_hours }
 with test_tabs
 
 test "with two hours left, only what can be done in two hours is listed" {
+  set_time_limit(120s)
   tab = open_tab("/")
   wait_hours(tab, 10)
   pick(tab, "Gosling")

@@ -3,7 +3,7 @@ import ../drawing/knitting { Knitted }
 import ../play
 import ../rules/mittens { Mitten, Row, twin_name }
 import ../rules/night { Night }
-import ../rules/planner
+import ../rules/solutions
 import ../rules/week { Day }
 import ../story/hours
 import ./wording
@@ -56,7 +56,7 @@ view Score(night: Night) {
   live kept = night.memories_saved()
   live names =
     hours.childrens_names.count(row => night.wool.remembers(row) and not night.is_single(row.owner))
-  live most = planner.most_memories(night.day)
+  live most = solutions.most_memories(night.day)
 
   <p id="score">
     "{@kept} of {Row.all.size} memories came through, with {@names} of the 7 children's names. "

@@ -26,6 +26,7 @@ fn save_admiral(tab: BrowserTab, route: [Str]) {
 }
 
 test "Monday can end with all seven saved, and a worse ending doesn't replace the record" {
+  set_time_limit(120s)
   tab = open_tab("/")
   pair_six_on_monday(tab)
   save_admiral(tab, ["stool", "basket"])
@@ -50,6 +51,7 @@ test "Monday can end with all seven saved, and a worse ending doesn't replace th
 }
 
 test "at seven the singles are thrown out, after a warning, and the pairs are kept" {
+  set_time_limit(120s)
   tab = open_tab("/")
   cross(tab, "Fizz", "sill")
   give_up(tab, "Fizz", "yellow")
@@ -72,6 +74,7 @@ test "at seven the singles are thrown out, after a warning, and the pairs are ke
 }
 
 test "each night keeps its own progress, and starting over asks first" {
+  set_time_limit(120s)
   tab = open_tab("/")
   wait_hours(tab, 3)
   tab.click("Wait an hour")

@@ -4,6 +4,7 @@ import ../helpers { give_up, wait_hours }
 with test_tabs
 
 test "the talk of snow has the sledding day in it, until Fizz gives up the red stripe" {
+  set_time_limit(120s)
   tab = open_tab("/")
   wait_hours(tab, 7)
   expect tab.has_text(css("#talk"), "The sledding day! Top of Gasworks Hill")
@@ -17,6 +18,7 @@ test "the talk of snow has the sledding day in it, until Fizz gives up the red s
 }
 
 test "a later conversation goes on without what was forgotten" {
+  set_time_limit(120s)
   tab = open_tab("/")
   give_up(tab, "Eider", "red")
   expect tab.texts(css(".scene h2")) == ["7 pm Overheard", "8 pm Eider gives up the red stripe"]

@@ -3,7 +3,6 @@ import ./mittens { Color, Mitten, Row }
 import ./night { Choice, Night }
 import ./room
 import ./routes { Outcome, Route }
-import ./week { Day }
 
 // A way to save two mittens as a pair, or one with the twin.
 pub data Rescue { mitten: Mitten, partner: Mitten?, pattern: List<Color>, route: Route }
@@ -135,13 +134,17 @@ fn Draft.plus(self, rescue: Rescue) -> Draft {
 
 fn Draft.merit(self) -> (Int, Int) { (@memories, -@route.hours()) }
 
+// `options` are in order, with the quickest first.
 fn complete(draft: Draft, options: [Rescue], night: Night, edit best: Draft?) {
   if draft.unsaved.is_empty() {
     if draft.merit() > (best?.merit() else (0, 0)) { best = draft }
     return
   }
 
-  spare_hours = night.hours_left() - draft.route.hours()
+  // Each pair that's left after this rescue will take at least as long as the quickest of all.
+  least_hours = options.first_where(it => it.partner is not none)?.route.hours() else 0
+  pairs_to_come = (draft.unsaved.size - 1) / 2
+  spare_hours = night.hours_left() - draft.route.hours() - pairs_to_come * least_hours
   for rescue in options {
     if rescue.route.hours() > spare_hours { break }
     if not draft.can_take(rescue) { continue }
@@ -159,20 +162,3 @@ pub fn best_plan(night: Night, options: [Rescue]) -> Plan? {
   draft = try best
   Plan { choices: draft.route.choices(night) + draft.pairings.reversed(), memories: draft.memories }
 }
-
-fn plan_from_dusk(day: Day) -> Plan? { best_plan(Night(day), rescues(Night(day))) }
-
-pub fn most_memories(day: Day) -> Int {
-  plan_from_dusk(day)?.memories else panic("every night has a plan")
-}
-
-fn ends_with_all_saved(day: Day) -> Bool {
-  plan = plan_from_dusk(day) else return false
-  dawn = Night(day).after(plan.choices + [:end_night]) else return false
-  dawn.is_over and dawn.singles().is_empty()
-}
-
-// The build works this out, by playing a plan for each night through the real rules.
-const is_every_night_winnable: Bool = Day.all.all(ends_with_all_saved)
-
-pub proof fn every_night_can_end_with_all_saved() { claim is_every_night_winnable }

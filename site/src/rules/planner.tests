@@ -1,4 +1,5 @@
-import ./room { Place }
+import ./solutions
+import ./week { Day }
 
 fn plan_for(night: Night) -> Plan? { best_plan(night, rescues(night)) }
 
@@ -12,7 +13,7 @@ test "each night's best ending keeps as many memories as it can" {
     (Day.friday, 35),
   )
   plan = plan_for(Night(day)) else panic("there's no plan")
-  expect plan.memories == memories
+  expect plan.memories == memories and solutions.most_memories(day) == memories
   expect Night(day).after(plan.choices)?.memories_saved() == memories
 }
 
