@@ -4,11 +4,12 @@ import widgets/tabs
 import ./drawing/model { Model }
 import ./panels/desk { Desk }
 import ./panels/elevations { Elevations }
+import ./panels/keys
 import ./panels/masthead { Masthead }
 import ./panels/talk { Talk }
 
 view Page() {
-  <main class="light">
+  <main class="light" on.keydown={keys.press(event)}>
     <Masthead/>
     <tabs.Panel id="week" class="drawing-sheet">
       <Model/>
@@ -16,6 +17,7 @@ view Page() {
       <Desk/>
       <Talk/>
     </tabs.Panel>
+    <keys.Help/>
     <dialog.ConfirmDialog/>
   </main>
 }

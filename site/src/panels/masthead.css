@@ -3,7 +3,7 @@ header {
   flex-wrap: wrap;
   align-items: center;
   justify-content: space-between;
-  gap: 0.2rem 1.5rem;
+  gap: 0.2rem 0.8rem;
   padding: 0.45rem 1rem;
   border-bottom: 1px solid var(--ink);
 }
@@ -14,6 +14,7 @@ header {
   gap: 0.7rem;
   font: 0.75rem var(--font-drafting);
   white-space: nowrap;
+  margin-inline: auto;
 }
 
 #clock { font-size: 1rem }

@@ -1,7 +1,9 @@
 // The title, the week, and a scale bar of the night's hours.
+import icons { Icon }
 import widgets/tabs
 import ../play
 import ../rules/week { Day, last_hour }
+import ./keys
 
 pub view Masthead() {
   <header id="masthead">
@@ -27,5 +29,6 @@ pub view Masthead() {
         }
       }
     </tabs.Tabs>
+    <button class="icon ghost" aria-label="How to play" on.click={keys.show_help()}><Icon name={icons.circle_question_mark}/></button>
   </header>
 }

@@ -2,7 +2,7 @@
 import ../rules/week { Day }
 
 pub view Notes(day: Day) {
-  <div id="notes" class="leaf">
+  <div class="leaf">
     <h2 class="headline">
       "At seven the caretaker throws out every single mitten. Pairs are kept."
     </h2>

@@ -1,0 +1,51 @@
+// The keyboard's shortcuts, and the sheet that lists them beside the rules.
+import widgets/dialog
+import widgets/shortcuts { Command, Keys }
+import ../play
+import ../rules/mittens { Mitten }
+import ./notes { Notes }
+
+type Shortcut = pick(Mitten) | wait | suggest | take_back | back | help
+
+// The mittens' names run from A to G, so each one's initial picks it.
+fn command_to_pick(mitten: Mitten) -> Command<Shortcut> {
+  keys = Keys.of(mitten.name.first_bytes(1)) else panic("an initial is a key")
+  Command { id: :pick(mitten), label: "Pick {mitten.title}", keys }
+}
+
+const commands: List<Command<Shortcut>> = Mitten.all.map(command_to_pick) + [
+  Command { id: Shortcut.wait, label: "Wait an hour", keys: "w" },
+  Command { id: Shortcut.suggest, label: "Suggest", keys: "s" },
+  Command { id: Shortcut.take_back, label: "Take back", keys: "z" },
+  Command { id: Shortcut.back, label: "Not yet, or put down", keys: "escape" },
+  Command { id: Shortcut.help, label: "How to play", keys: "?" },
+]
+
+var listener = shortcuts.Listener()
+var shows_help = false
+
+pub fn show_help() { @shows_help = true }
+
+pub fn press(event: KeyEvent) {
+  shortcut = @listener.press(event, commands) else return
+  match shortcut {
+    :pick(mitten) => play.pick(mitten)
+    :wait => play.propose(:wait)
+    :suggest => play.suggest()
+    :take_back => play.take_back()
+    :back => if play.proposal is none { play.let_go() } else { play.withdraw() }
+    :help => show_help()
+  }
+}
+
+pub view Help() {
+  if @shows_help {
+    <dialog.Dialog class="help" aria-label="How to play" on.close={@shows_help = false}>
+      <div class="halves" tabindex="-1" autofocus>
+        <Notes day={play.tonight.day}/>
+        <shortcuts.Sheet commands={commands}/>
+      </div>
+      <footer><button on.click={@shows_help = false}>"Close"</button></footer>
+    </dialog.Dialog>
+  }
+}

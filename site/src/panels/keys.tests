@@ -1,0 +1,40 @@
+import test_tabs { css, open_tab, role }
+import ../helpers { elevation }
+
+with test_tabs
+
+test "a choice can be made, and taken back, from the keyboard" {
+  tab = open_tab("/")
+  tab.press("e")
+  tab.press_in("Give up the red stripe", "enter")
+
+  // The focus goes to the cost and not to its button, so a held Enter accepts nothing.
+  expect tab.is_focused(css("#reckoning"))
+  tab.press("enter")
+  expect elevation(tab, "eider") == "SSPRNNGG"
+  tab.press("tab")
+  tab.press("enter")
+  expect elevation(tab, "eider") == "SSPNNGG"
+  tab.press("z")
+  expect elevation(tab, "eider") == "SSPRNNGG"
+}
+
+test "Escape declines the cost first, and then puts the mitten down" {
+  tab = open_tab("/")
+  tab.press("g")
+  tab.press("w")
+  expect tab.texts(css("#desk h2")) == ["Everyone waits"]
+  tab.press("escape")
+  expect tab.texts(css("#desk h2")) == ["Gosling"]
+  tab.press("escape")
+  expect tab.is_visible("Pick a mitten to begin.")
+}
+
+test "the rules can be read again, with tonight's hour for the radiator" {
+  tab = open_tab("/")
+  tab.click("Thu")
+  tab.click("How to play")
+  expect tab.has_text(role(:dialog), "until 4 am it scorches")
+  tab.click("Close")
+  expect tab.count(role(:dialog)) == 0
+}
