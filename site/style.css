@@ -56,6 +56,26 @@ main {
 #desk { grid-area: desk }
 #talk { grid-area: talk }
 
+@media (max-width: 1080px) {
+  main { height: auto }
+
+  .drawing-sheet {
+    grid-template:
+      "stage stage" min(64vw, 58dvh)
+      "elevations elevations" auto
+      "talk desk" auto
+      / minmax(0, 1fr) minmax(0, 1fr);
+  }
+
+  #talk { contain: size }
+}
+
+@media (max-width: 660px) {
+  .drawing-sheet {
+    grid-template: "stage" 72vw "talk" 30dvh "elevations" auto "desk" auto / minmax(0, 1fr);
+  }
+}
+
 h1 {
   margin: 0;
   font: italic 400 1.6rem var(--font-heading);

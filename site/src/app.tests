@@ -118,3 +118,14 @@ test "a suggestion shows its cost like any other choice, and there's none once i
   for _ in 0..5 { tab.click("Take back") }
   expect not tab.is_disabled("Suggest") and tab.count(css("#too-late")) == 0
 }
+
+test "the page fits a phone, and a cost comes up where it can be seen" {
+  set_time_limit(120s)
+  tab = open_tab("/")
+  tab.resize(360, 740)
+  pick(tab, "Admiral")
+  expect not tab.overflows_horizontally(css("html"))
+  tab.click("Cross to the basket")
+  box = tab.bounding_box(css("#reckoning"))
+  expect box.y >= 0.0 and box.y + box.height <= 740.0 and box.x + box.width <= 360.0
+}

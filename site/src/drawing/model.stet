@@ -9,7 +9,7 @@ import ./strays { Strays }
 import ./yarn { Yarn }
 
 pub view Model() {
-  <div class="stage" class.morning={play.tonight.is_over}>
+  <div id="stage" class="stage" class.morning={play.tonight.is_over}>
     <Zoomable label="The model" most={4.0} fills={true}>
       <svg
         class="model"

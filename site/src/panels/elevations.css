@@ -43,6 +43,6 @@ small {
   color: var(--pencil);
 }
 
-@media (max-width: 600px) {
+@media (max-width: 660px) {
   .lineup { grid-template-columns: repeat(4, minmax(0, 1fr)) }
 }

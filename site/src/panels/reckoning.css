@@ -35,11 +35,13 @@ b { display: block }
 }
 
 /* With the panels stacked, the cost comes up from the bottom, wherever the choice was proposed. */
-@media (max-width: 860px) {
+@media (max-width: 1080px) {
   #reckoning {
     position: fixed;
     inset: auto 0.5rem 0.5rem;
     z-index: 5;
+    max-width: 26rem;
+    margin-left: auto;
     max-height: 75dvh;
     overflow-y: auto;
     box-shadow: 0 0 2rem #0007;

@@ -6,6 +6,13 @@ import ../rules/week
 import ../story/memories
 import ./wording
 
+fn accept(event: PointerEvent) {
+  // The second half of a double click mustn't accept a cost that the first half only just showed.
+  if event.click_count > 1 { return }
+  play.confirm()
+  Window.scroll_into_view("stage")
+}
+
 pub view Reckoning(choice: Choice) {
   live cost = play.tonight.cost(choice)
   live after = play.tonight.after([choice])
@@ -23,9 +30,7 @@ pub view Reckoning(choice: Choice) {
     }
     if @after is some(after) { <Outlook night={after}/> }
     <div class="answers">
-      // The second half of a double click mustn't accept a cost that the first half only just
-      // showed.
-      <button class="primary" on.click={if event.click_count <= 1 { play.confirm() }}>
+      <button class="primary" on.click={accept(event)}>
         {wording.confirmation(choice)}
       </button>
       <button on.click={play.withdraw()}>"Not yet"</button>

@@ -68,3 +68,10 @@ h2 b {
   stroke-width: 1.8;
   stroke-linecap: round;
 }
+
+@media (max-width: 1080px) {
+  .scenes {
+    display: flex;
+    flex-direction: column-reverse;
+  }
+}

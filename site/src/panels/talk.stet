@@ -14,11 +14,18 @@ pub view Talk() {
     restart on play.tonight
 
     await next_draw()
-    Window.scroll_to("scene-{play.turns.size}")
+    if Window.matches_media("(max-width: 1080px)") {
+      // With the panels stacked, the latest scene comes first.
+      Window.scroll("talk", 0, 0)
+    } else {
+      Window.scroll_to("scene-{play.turns.size}")
+    }
   }
 
   <section id="talk" role="log" aria-label="Overheard" tabindex="0">
-    for i, scene in @conversation key i { <Passage id="scene-{i}" scene={scene}/> }
+    <div class="scenes">
+      for i, scene in @conversation key i { <Passage id="scene-{i}" scene={scene}/> }
+    </div>
   </section>
 }
 
