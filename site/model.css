@@ -1,6 +1,7 @@
 /* The materials of the model, which all the files in src/drawing share. */
 
 .stage {
+  position: relative;
   --margin-ink: #b9b9b9;
   --sky: #2b2b2b;
   background: #252525 radial-gradient(ellipse at 50% 55%, #ffffff1c, transparent 70%);
@@ -11,6 +12,22 @@
   --margin-ink: #444;
   --sky: #dcdcdc;
   background-color: #cfcfcf;
+}
+
+.caption {
+  position: absolute;
+  top: 0.6rem;
+  right: 0.8rem;
+  display: grid;
+  font: 0.68rem var(--font-drafting);
+  color: var(--margin-ink);
+  text-align: right;
+  pointer-events: none;
+}
+
+.caption i {
+  font: italic 1.05rem/1.5 var(--font-heading);
+  color: white;
 }
 
 .model {
@@ -51,7 +68,7 @@
 .model .needles { fill: white; stroke: #555; stroke-width: 1.6 }
 .model .dimension { fill: none; stroke: var(--margin-ink); stroke-width: 0.8 }
 .model .measurement { fill: var(--margin-ink) }
-.model .note { fill: #555 }
+.model .note { fill: #555; stroke: white; stroke-width: 4; paint-order: stroke }
 .model .cutout { animation: appear 1.4s both }
 
 .model .snowflake {

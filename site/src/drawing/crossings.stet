@@ -56,6 +56,7 @@ view Length(crossing: Crossing) {
   <g
     id="from-{crossing.from.name}-to-{crossing.to.name}"
     class="length"
+    role="presentation"
     class.open={@choice is not none}
     transform="translate({perch(crossing.from).toward(perch(crossing.to), label_share(crossing)).text()})"
     on.click={if @choice is some(choice) { play.propose(choice) }}
@@ -70,8 +71,8 @@ view Length(crossing: Crossing) {
 // A label is halfway along its line, unless a mitten would be standing in front of it there.
 fn label_share(crossing: Crossing) -> F64 {
   match (crossing.from, crossing.to) {
-    (:trunk, :cubbies) | (:boots, :pegs) | (:bench, :sill) => 0.62
-    (:sill, :stool) => 0.42
+    (:trunk, :cubbies) | (:boots, :pegs) | (:bench, :sill) | (:basket, :stool) => 0.62
+    (:sill, :stool) | (:bench, :basket) => 0.36
     else => 0.5
   }
 }

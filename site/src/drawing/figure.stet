@@ -30,7 +30,7 @@ pub view Figure(hour: Hour) {
       <ellipse class="front" rx="24" ry="9"/>
       <path class="recess" d={silhouette} transform="translate(2.5 -1.5) skewY(8)"/>
       <path class="top" d={silhouette} transform="skewY(8)"/>
-      <text class="note" y="24">"{(centimeters_to_go(hour) / 100.0).to_fixed(1)} m"</text>
+      <text class="note" y="19">"{(centimeters_to_go(hour) / 100.0).to_fixed(1)} m"</text>
     </g>
   </g>
 }

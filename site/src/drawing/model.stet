@@ -20,13 +20,17 @@ pub view Model() {
         <FarWalls hour={play.tonight.hour}/>
         <Furniture is_radiator_hot={play.tonight.is_radiator_hot()}/>
         <NearWalls/>
-        <CrossingLines/>
+        if not play.tonight.is_over { <CrossingLines/> }
         <Yarn turns={play.turns} wool={play.tonight.wool}/>
         <Figure hour={play.tonight.hour}/>
         <PlaceNames/>
         <Strays/>
-        <CrossingLengths/>
+        if not play.tonight.is_over { <CrossingLengths/> }
       </svg>
     </Zoomable>
+    <p class="caption">
+      "The cloakroom, {play.tonight.day.title} night"
+      if play.turns.is_empty() and play.selected is none { <i>"Pick up a mitten"</i> }
+    </p>
   </div>
 }

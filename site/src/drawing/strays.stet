@@ -74,6 +74,7 @@ pub view Strays() {
       class.left-hand={is_left_hand(play.tonight, mitten)}
       class.safe={not play.tonight.is_single(mitten)}
       class.binned={play.tonight.is_thrown_out(mitten)}
+      role="presentation"
       on.click={play.pick(mitten)}
     />
   }

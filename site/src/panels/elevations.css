@@ -24,7 +24,7 @@ header {
   border: 1px solid transparent;
   line-height: 1.3;
   text-align: center;
-  white-space: normal;
+  white-space: nowrap;
 }
 
 .elevation[aria-pressed="true"] {
@@ -38,7 +38,7 @@ b {
 }
 
 small {
-  font-size: 0.72rem;
+  font-size: 0.7rem;
   font-weight: 400;
   color: var(--pencil);
 }

@@ -14,7 +14,7 @@ section {
 .scene + .scene { border-top: 1px solid var(--rule) }
 .scene:not(:last-child) { color: var(--pencil) }
 
-h2 { letter-spacing: 0.06em }
+h2 { letter-spacing: 0.02em; text-wrap: wrap }
 
 h2 b {
   padding: 0.05rem 0.35rem;
