@@ -129,3 +129,28 @@ test "the page fits a phone, and a cost comes up where it can be seen" {
   box = tab.bounding_box(css("#reckoning"))
   expect box.y >= 0.0 and box.y + box.height <= 740.0 and box.x + box.width <= 360.0
 }
+
+// On a phone, the button that accepts comes up right on top of this one.
+test "a double click shows a cost and doesn't accept it" {
+  set_time_limit(120s)
+  tab = open_tab("/")
+  tab.resize(360, 740)
+  expect not tab.overflows_horizontally(css("html"))
+  tab.double_click("Wait an hour")
+  expect tab.texts(css("#clock")) == ["7 pm"] and tab.is_visible("Let the hour pass")
+}
+
+test "a save that can't be read starts a fresh night" {
+  tab = open_tab("/")
+  give_up(tab, "Darn", "yellow")
+  expect tab.stored(:local, "diary") is not none
+  tab.store(:local, "diary", `{"day":"someday"}`)
+  tab.reload()
+  expect elevation(tab, "darn") == "PYYSSRGG"
+}
+
+test "pressing things at random breaks nothing" {
+  set_time_limit(180s)
+  tab = open_tab("/")
+  tab.run_random_steps(80)
+}

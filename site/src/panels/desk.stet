@@ -53,12 +53,17 @@ pub view Desk() {
 view Openings() {
   live pairings = play.tonight.pairings()
   live is_all_done =
-    play.tonight.singles().is_empty() or (play.tonight.hours_left() == 0 and @pairings.is_empty())
+    play.tonight.singles().is_empty() or (play.best_plan is none and @pairings.is_empty())
 
   for choice in @pairings key wording.describe(choice) {
     <Offer choice={choice} class="primary">{wording.describe(choice)}</Offer>
   }
   if @is_all_done and play.is_allowed(:end_night) {
-    <Offer choice={:end_night} class="primary">"Lie still for the caretaker"</Offer>
+    <Offer
+      choice={:end_night}
+      class.primary={play.best_plan is not none or play.tonight.hours_left() == 0}
+    >
+      "Lie still for the caretaker"
+    </Offer>
   }
 }

@@ -7,6 +7,8 @@ import ./matches { Matches }
 import ./offer { Offer }
 import ./wording
 
+fn can_act(mitten: Mitten) -> Bool { play.tonight.is_single(mitten) and not play.tonight.is_over }
+
 pub view InHand(mitten: Mitten) {
   <div id="in-hand" class="leaf">
     <hgroup>
@@ -17,7 +19,7 @@ pub view InHand(mitten: Mitten) {
     <div class="stripes">
       for color in Set.of(play.tonight.pattern(mitten)) { <Stripe mitten={mitten} color={color}/> }
     </div>
-    if play.tonight.is_single(mitten) {
+    if can_act(mitten) {
       <Crossings mitten={mitten}/>
       <Matches mitten={mitten}/>
     }
@@ -31,7 +33,7 @@ view Stripe(mitten: Mitten, color: Color) {
         <li class.at-stake={play.at_stake.has(row)}>{row.memory}</li>
       }
     </ul>
-    if play.tonight.is_single(mitten) {
+    if can_act(mitten) {
       <Offer
         choice={:give_up(mitten, color)}
         class="small"

@@ -27,6 +27,8 @@ var shows_help = false
 pub fn show_help() { @shows_help = true }
 
 pub fn press(event: KeyEvent) {
+  // A held Z would otherwise take back the whole night.
+  if event.repeat { return }
   shortcut = @listener.press(event, commands) else return
   match shortcut {
     :pick(mitten) => play.pick(mitten)

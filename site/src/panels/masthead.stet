@@ -29,6 +29,8 @@ pub view Masthead() {
         }
       }
     </tabs.Tabs>
-    <button class="icon ghost" aria-label="How to play" on.click={keys.show_help()}><Icon name={icons.circle_question_mark}/></button>
+    <button class="icon ghost" aria-label="How to play" on.click={keys.show_help()}>
+      <Icon name={icons.circle_question_mark}/>
+    </button>
   </header>
 }

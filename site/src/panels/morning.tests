@@ -88,3 +88,17 @@ test "each night keeps its own progress, and starting over asks first" {
   tab.click("Begin again")
   expect tab.texts(css("#clock")) == ["7 pm"] and tab.count(css(".scene")) == 1
 }
+
+test "a night that's lost can be ended early, but not one that can still be won" {
+  set_time_limit(120s)
+  tab = open_tab("/")
+  tab.click("Fri")
+  expect not tab.is_visible("Lie still for the caretaker")
+  wait_hours(tab, 1)
+  tab.click("Lie still for the caretaker")
+  expect tab.texts(css("#price")) == ["Costs 11 hours and no rows"]
+  tab.click("Let morning come")
+  expect tab.count(css(".binned")) == 7 and tab.texts(css("#clock")) == ["7 am"]
+  helpers.pick(tab, "Darn")
+  expect tab.count(css(".stripe li")) == 8 and tab.count(css("#in-hand button")) == 0
+}

@@ -30,9 +30,7 @@ pub view Reckoning(choice: Choice) {
     }
     if @after is some(after) { <Outlook night={after}/> }
     <div class="answers">
-      <button class="primary" on.click={accept(event)}>
-        {wording.confirmation(choice)}
-      </button>
+      <button class="primary" on.click={accept(event)}>{wording.confirmation(choice)}</button>
       <button on.click={play.withdraw()}>"Not yet"</button>
     </div>
   </div>
