@@ -1,6 +1,6 @@
 // What a proposed choice would cost, shown before it's made.
 import ../play
-import ../rules/night { Choice, Night }
+import ../rules/night { Choice, Cost, Night }
 import ../rules/planner
 import ../rules/week
 import ../story/memories
@@ -28,7 +28,7 @@ pub view Reckoning(choice: Choice) {
         }
       </ul>
     }
-    if @after is some(after) { <Outlook night={after}/> }
+    if @after is some(after) { <Outlook night={after} cost={@cost}/> }
     <div class="answers">
       <button class="primary" on.click={accept(event)}>{wording.confirmation(choice)}</button>
       <button on.click={play.withdraw()}>"Not yet"</button>
@@ -51,14 +51,14 @@ view Caveat(choice: Choice) {
   }
 }
 
-view Outlook(night: Night) {
+view Outlook(night: Night, cost: Cost) {
   live is_hopeful = planner.best_plan(night, planner.rescues(night)) is not none
 
   <p id="outlook" class.ominous={not @is_hopeful}>
     if night.singles().is_empty() {
       "All seven will be kept."
-    } else if night.is_over {
-      "{wording.names(night.singles())} will be thrown out."
+    } else if not cost.thrown_out.is_empty() {
+      "{wording.names(cost.thrown_out)} will be thrown out."
     } else if @is_hopeful {
       "All seven can still be saved after this."
     } else {
