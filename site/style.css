@@ -57,13 +57,13 @@ main {
 #talk { grid-area: talk }
 
 @media (max-width: 1080px) {
-  main { height: auto }
+  main { height: auto; min-height: 100dvh }
 
   .drawing-sheet {
     grid-template:
       "stage stage" min(64vw, 58dvh)
       "elevations elevations" auto
-      "talk desk" auto
+      "talk desk" 1fr
       / minmax(0, 1fr) minmax(0, 1fr);
   }
 

@@ -16,7 +16,9 @@ pub view Notes(day: Day) {
         <b>"cross"</b>
         " a marked line by paying out that many rows from its cuff."
       </li>
-      <li>"Each row is a " <b>"memory"</b> ". Keep as many as you can. Nobody goes below two."</li>
+      <li>
+        "Each row is a " <b>"memory"</b> ". Keep as many as you can. A mitten needs at least two."
+      </li>
       <li>
         "The "
         <b>"radiator"</b>

@@ -189,7 +189,9 @@ pub fn Night.choose(edit self, choice: Choice) -> Bool {
 
   // The caretaker comes at seven, and takes just those who were named.
   claim if result and @is_over { @hour == last_hour }
-  claim if result { every mitten: Mitten { @is_thrown_out(mitten) == shown.thrown_out.has(mitten) } }
+  claim if result {
+    every mitten: Mitten { @is_thrown_out(mitten) == shown.thrown_out.has(mitten) }
+  }
 
   // What has been forgotten never comes back.
   claim every row: Row {

@@ -83,6 +83,8 @@ fn morning(night: Night) -> List<Line> {
   said.push(:direction("Each pair gets a luggage label, with a line to say whose they are."))
   said += names.flat_map(row => lines.turn_to_speak(row, night.wool))
   said + [
-    :direction("At half past eight there are feet in the corridor. The children know them anyway."),
+    :direction(
+      "At half past eight there are feet in the corridor. The mittens are much too short, and the children know them anyway."
+    ),
   ]
 }
