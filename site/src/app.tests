@@ -130,13 +130,14 @@ test "the page fits a phone, and a cost comes up where it can be seen" {
   expect box.y >= 0.0 and box.y + box.height <= 740.0 and box.x + box.width <= 360.0
 }
 
-// On a phone, the button that accepts comes up right on top of this one.
+// On a phone that's scrolled to the bottom, the accepting button comes up under the pointer.
 test "a double click shows a cost and doesn't accept it" {
   set_time_limit(120s)
   tab = open_tab("/")
   tab.resize(360, 740)
-  expect not tab.overflows_horizontally(css("html"))
+  tab.point_at(css("#desk footer"), 5.0, 70.0)
   tab.double_click("Wait an hour")
+  expect tab.texts(css("button:hover")) == ["Let the hour pass"]
   expect tab.texts(css("#clock")) == ["7 pm"] and tab.is_visible("Let the hour pass")
 }
 

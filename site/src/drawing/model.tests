@@ -52,3 +52,13 @@ test "every row that's lost lies on the floor, until the twin takes it up" {
   expect tab.count(css("#tally i")) == 56
   expect helpers.colors.map(color => tab.count(css(".strand.wool-{color}"))) == [0, 0, 2, 0, 1, 0]
 }
+
+test "the cuff's yarn stays where it was snagged, and the last row ends at the mitten" {
+  tab = open_tab("/")
+  cross(tab, "Fizz", "sill")
+
+  // These are the pegs and the sill, on the drawing.
+  expect (tab.attribute(css(".strand.wool-pink"), "d") else "").starts_with("M-92.")
+  expect (tab.attribute(css(".strand.wool-green"), "d") else "").cut_last('L').1?.starts_with("13")
+    == true
+}

@@ -6,9 +6,8 @@ import ../rules/week
 import ../story/memories
 import ./wording
 
-fn accept(event: PointerEvent) {
-  // The second half of a double click mustn't accept a cost that the first half only just showed.
-  if event.click_count > 1 { return }
+// With the panels stacked, the model may have been scrolled out of sight.
+fn accept() {
   play.confirm()
   Window.scroll_into_view("stage")
 }
@@ -30,7 +29,7 @@ pub view Reckoning(choice: Choice) {
     }
     if @after is some(after) { <Outlook night={after} cost={@cost}/> }
     <div class="answers">
-      <button class="primary" on.click={accept(event)}>{wording.confirmation(choice)}</button>
+      <button class="primary" on.click={accept()}>{wording.confirmation(choice)}</button>
       <button on.click={play.withdraw()}>"Not yet"</button>
     </div>
   </div>
