@@ -88,5 +88,12 @@ pub table Row  | owner: Mitten | color: Color | memory: Str {
   waving       | :gosling      | :navy        | "Waving bye-bye"
 }
 
+// Whether some rows run from fingertip to cuff, with none of them repeated.
+pub spec fn is_in_order(rows: [Row]) -> Bool {
+  every later in 0..rows.size {
+    every earlier in 0..later { Int(rows[earlier]) < Int(rows[later]) }
+  }
+}
+
 // The colors of a mitten's rows, from fingertip to cuff. Two mittens match when these are equal.
 pub fn pattern_of(rows: [Row]) -> List<Color> { rows.map(row => row.color) }

@@ -43,6 +43,8 @@ pub type Night {
   places: [Place; 7],
   company: [Company; 7],
 }
+  // A mitten always has two rows. That isn't `fewest_rows`, since a slip there would change both.
+  claim every mitten: Mitten { @wool.rows_of(mitten).size >= 2 }
   // A pair is two different mittens that lie together and match row for row.
   claim every mitten: Mitten {
     if @company[Int(mitten)] is :paired(other) {

@@ -39,6 +39,17 @@ test "a mitten can't pair with itself, jump the room or unravel to nothing" {
   expect night.refusal(:pair(:fizz, :fizz)) == :no_match
 }
 
+test "on every night, a mitten can be worn down to two rows and no further" {
+  night = played(each(Day.all), [Color.sky, :yellow, :pink].map(it => Choice.give_up(:admiral, it)))
+  expect night.pattern(:admiral) == [:red, :green, :green]
+  expect night.refusal(:give_up(:admiral, :green)) == :too_few_rows
+
+  worn = night.after([:give_up(:admiral, :red)]) else panic("two rows are enough")
+  for to in room.neighbors(worn.place_of(:admiral)) {
+    expect worn.refusal(:cross(:admiral, to)) == :too_few_rows
+  }
+}
+
 test "one twin can be knitted, at the basket, from what others have dropped" {
   knit = Choice.knit_twin(:admiral)
   expect Night(:monday).refusal(knit) == :no_needles

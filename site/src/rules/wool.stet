@@ -19,10 +19,16 @@ pub fn Wool.where_is(self, row: Row) -> Whereabouts { @whereabouts[Int(row)] }
 pub fn Wool.remembers(self, row: Row) -> Bool { @where_is(row) == :in_mitten }
 
 fn Wool.among(self, rows: [Row], whereabouts: Whereabouts) -> List<Row> {
+  claim if mittens.is_in_order(rows) { mittens.is_in_order(result) }
+
   rows.filter(row => @where_is(row) == whereabouts)
 }
 
-fn owned_by(mitten: Mitten, rows: [Row]) -> List<Row> { rows.filter(row => row.owner == mitten) }
+fn owned_by(mitten: Mitten, rows: [Row]) -> List<Row> {
+  claim if mittens.is_in_order(rows) { mittens.is_in_order(result) }
+
+  rows.filter(row => row.owner == mitten)
+}
 
 pub fn Wool.rows(self, whereabouts: Whereabouts) -> List<Row> {
   claim every row: Row { result.has(row) == (@where_is(row) == whereabouts) }
@@ -33,7 +39,9 @@ pub fn Wool.rows(self, whereabouts: Whereabouts) -> List<Row> {
 // What a mitten has left, from fingertip to cuff.
 pub fn Wool.rows_of(self, mitten: Mitten) -> List<Row> {
   claim every row: Row { result.has(row) == (row.owner == mitten and @remembers(row)) }
+  claim mittens.is_in_order(result)
 
+  prove mittens.is_in_order(Row.all)
   owned_by(mitten, @rows(:in_mitten))
 }
 
@@ -48,8 +56,10 @@ fn Wool.put(edit self, rows: [Row], whereabouts: Whereabouts) {
 pub fn Wool.unravel(edit self, mitten: Mitten, rows: [Row]) {
   proved require every row in rows { row.owner == mitten }
   claim every other: Mitten { other == mitten or @rows_of(other) == old @rows_of(other) }
+  claim @rows_of(mitten).size >= old @rows_of(mitten).size - rows.size
 
   @put(rows, :on_floor)
+  proof pigeonhole(old @rows_of(mitten), row => row, @rows_of(mitten) + rows)
   prove every other: Mitten { other == mitten or @rows_of(other) == old @rows_of(other) } by {
     same_rows(old self, self, other, Row.all)
   }
