@@ -1,7 +1,7 @@
 // One night in the cloakroom: what may be chosen, what each choice costs, and what it changes.
 import json { Json }
 import ./mittens { Color, Mitten, Row, pattern_of }
-import ./room { Place }
+import ./room { Crossing, Place }
 import ./unravelling
 import ./week { Day, Hour, last_hour }
 import ./wool { Wool }
@@ -104,8 +104,46 @@ pub fn Choice.payer(self) -> Mitten? {
   }
 }
 
+spec fn Night.way_to(self, mitten: Mitten, to: Place) -> Crossing? {
+  room.crossing_between(@place_of(mitten), to)
+}
+
+spec fn Night.rows_scorched_on(self, crossing: Crossing) -> Int {
+  if crossing.is_over_radiator and @hour < @day.cools_at { 1 } else { 0 }
+}
+
 pub fn Night.cost(self, choice: Choice) -> Cost {
   claim every row in result.rows { @wool.remembers(row) and choice.payer() == row.owner }
+
+  // No row is named twice, so the number of them is the number that's lost.
+  claim mittens.is_in_order(result.rows)
+
+  // A crossing takes its length from the cuff, and the fingertip too over a hot radiator.
+  claim if choice is :cross(mitten, to) and @way_to(mitten, to) is some(crossing) {
+    had = @wool.rows_of(mitten)
+    (fingertip, cuff) = (@rows_scorched_on(crossing), had.size - crossing.rows)
+    result.rows == if fingertip <= cuff { had[..fingertip] + had[cuff..] } else { had }
+  }
+
+  // A stripe goes whole, and nothing goes with it.
+  claim if choice is :give_up(mitten, color) {
+    every row: Row {
+      result.rows.has(row) == (row.owner == mitten and row.color == color and @wool.remembers(row))
+    }
+  }
+
+  // Unravelling or waiting takes an hour, and pairing or knitting takes none.
+  claim match choice {
+    :cross(mitten, to) if @way_to(mitten, to) is none => result == Cost {}
+    :cross(_, _) | :give_up(_, _) | :wait => result.hours == 1
+    :pair(_, _) | :knit_twin(_) => result.hours == 0
+    :end_night => @hour + result.hours == 12
+  }
+
+  // The caretaker takes every single mitten, and never one of a pair.
+  claim every mitten: Mitten {
+    result.thrown_out.has(mitten) == (choice == :end_night and @company_of(mitten) == :single)
+  }
 
   match choice {
     :cross(mitten, to) => {
@@ -204,6 +242,14 @@ pub fn Night.choose(edit self, choice: Choice) -> Bool {
   claim every mitten: Mitten {
     if @place_of(mitten) != old @place_of(mitten) {
       choice.payer() == mitten and shown.rows.size > 0
+    }
+  }
+
+  // A crossing ends at the place that was chosen, and nothing else moves anyone.
+  claim every mitten: Mitten {
+    @place_of(mitten) == match choice {
+      :cross(traveler, to) if result and traveler == mitten => to
+      else => old @place_of(mitten)
     }
   }
 

@@ -42,7 +42,14 @@ pub fn Crossing.other_end(self, place: Place) -> Place? {
   if place == @from { @to } else if place == @to { @from } else { none }
 }
 
+spec fn Crossing.joins(self, a: Place, b: Place) -> Bool {
+  (@from, @to) == (a, b) or (@from, @to) == (b, a)
+}
+
 pub fn crossing_between(a: Place, b: Place) -> Crossing? {
+  claim if result is some(crossing) { crossings.has(crossing) and crossing.joins(a, b) }
+  claim (result is none) == every crossing in crossings { not crossing.joins(a, b) }
+
   crossings.first_where(crossing => crossing.other_end(a) == b)
 }
 
@@ -53,3 +60,10 @@ pub fn neighbors(place: Place) -> List<Place> {
 expect neighbors(:sill) == [:pegs, :cubbies, :bench, :stool]
 expect crossing_between(:cubbies, :sill)?.is_over_radiator == true
 expect crossing_between(:pegs, :trunk) is none
+
+// The model draws every crossing, so a second one between two places would show the wrong length.
+test "each crossing is the only one between its ends" {
+  for crossing in crossings {
+    expect crossing.from != crossing.to and crossing_between(crossing.to, crossing.from) == crossing
+  }
+}

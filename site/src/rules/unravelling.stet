@@ -8,13 +8,18 @@ pub const fewest_rows = 2
 pub fn lost_by_crossing(rows: [Row], distance: Size, is_scorched: Bool) -> List<Row> {
   claim every row in result { rows.has(row) }
   claim result.size == min(rows.size, distance + if is_scorched { 1 } else { 0 })
+  claim if mittens.is_in_order(rows) { mittens.is_in_order(result) }
 
   cuff = max(rows.size - distance, 0)
   fingertip = if is_scorched { min(cuff, 1) } else { 0 }
   rows[..fingertip] + rows[cuff..]
 }
 
-pub fn stripe(rows: [Row], color: Color) -> List<Row> { rows.filter(row => row.color == color) }
+pub fn stripe(rows: [Row], color: Color) -> List<Row> {
+  claim if mittens.is_in_order(rows) { mittens.is_in_order(result) }
+
+  rows.filter(row => row.color == color)
+}
 
 expect lost_by_crossing([:bea, :swing, :moon, :ducks], 2, false) == [:moon, :ducks]
 expect lost_by_crossing([:bea, :swing, :moon, :ducks], 1, true) == [:bea, :ducks]
