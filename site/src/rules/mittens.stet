@@ -96,4 +96,8 @@ pub spec fn is_in_order(rows: [Row]) -> Bool {
 }
 
 // The colors of a mitten's rows, from fingertip to cuff. Two mittens match when these are equal.
-pub fn pattern_of(rows: [Row]) -> List<Color> { rows.map(row => row.color) }
+pub fn pattern_of(rows: [Row]) -> List<Color> {
+  claim result.size == rows.size and every i in 0..rows.size { result[i] == rows[i].color }
+
+  rows.map(row => row.color)
+}

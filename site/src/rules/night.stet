@@ -64,6 +64,9 @@ pub type Night {
   claim @twin.is_empty() or @company.has(:twinned)
 
 pub fn Night.new(day: Day) -> Night {
+  claim result.day == day and result.hour == 0 and not result.is_over
+  claim every row: Row { result.wool.remembers(row) and result.is_single(row.owner) }
+
   Night { day, wool: Wool(), places: week.starting_places(day), company: [Company.single; 7] }
 }
 
@@ -165,8 +168,35 @@ pub fn Night.cost(self, choice: Choice) -> Cost {
   }
 }
 
+// What the rules allow, as README.md gives them. This checks `refusal`, so keep the two apart.
+spec fn Night.allows(self, choice: Choice) -> Bool {
+  not @is_over and match choice {
+    :cross(mitten, to) => @way_to(mitten, to) is some(crossing)
+      and @can_spare(mitten, crossing.rows + @rows_scorched_on(crossing))
+    :give_up(mitten, color) =>
+      @can_spare(mitten, @wool.rows_of(mitten).count(row => row.color == color))
+    :pair(first, second) => first != second
+      and @is_single(first)
+      and @is_single(second)
+      and @place_of(first) == @place_of(second)
+      and pattern_of(@wool.rows_of(first)) == pattern_of(@wool.rows_of(second))
+    :knit_twin(mitten) => @is_single(mitten)
+      and @place_of(mitten) == :basket
+      and @twin.is_empty()
+      and @wool.has_yarn_for(pattern_of(@wool.rows_of(mitten)))
+    :wait => @hour < 12
+    :end_night => true
+  }
+}
+
+spec fn Night.can_spare(self, mitten: Mitten, rows: Int) -> Bool {
+  @hour < 12 and @is_single(mitten) and 1 <= rows <= @wool.rows_of(mitten).size - 2
+}
+
 // Why a choice can't be made now, or none if it can.
 pub fn Night.refusal(self, choice: Choice) -> Refusal? {
+  claim (result is none) == @allows(choice)
+
   if @is_over { return :night_is_over }
   cost = @cost(choice)
   if cost.hours > @hours_left() { return :no_time }
@@ -228,6 +258,7 @@ pub fn Night.choose(edit self, choice: Choice) -> Bool {
   }
 
   // The caretaker comes at seven, and takes just those who were named.
+  claim if result { @is_over == (choice == :end_night) }
   claim if result and @is_over { @hour == last_hour }
   claim if result {
     every mitten: Mitten { @is_thrown_out(mitten) == shown.thrown_out.has(mitten) }
@@ -250,6 +281,16 @@ pub fn Night.choose(edit self, choice: Choice) -> Bool {
     @place_of(mitten) == match choice {
       :cross(traveler, to) if result and traveler == mitten => to
       else => old @place_of(mitten)
+    }
+  }
+
+  // Pairing or knitting saves just those who were chosen, and nothing else saves anyone.
+  claim every mitten: Mitten {
+    @company_of(mitten) == match choice {
+      :pair(first, second) if result and mitten == first => Company.paired(second)
+      :pair(first, second) if result and mitten == second => Company.paired(first)
+      :knit_twin(knitter) if result and mitten == knitter => Company.twinned
+      else => old @company_of(mitten)
     }
   }
 

@@ -32,7 +32,9 @@ fn owned_by(mitten: Mitten, rows: [Row]) -> List<Row> {
 
 pub fn Wool.rows(self, whereabouts: Whereabouts) -> List<Row> {
   claim every row: Row { result.has(row) == (@where_is(row) == whereabouts) }
+  claim mittens.is_in_order(result)
 
+  prove mittens.is_in_order(Row.all)
   @among(Row.all, whereabouts)
 }
 
@@ -41,7 +43,6 @@ pub fn Wool.rows_of(self, mitten: Mitten) -> List<Row> {
   claim every row: Row { result.has(row) == (row.owner == mitten and @remembers(row)) }
   claim mittens.is_in_order(result)
 
-  prove mittens.is_in_order(Row.all)
   owned_by(mitten, @rows(:in_mitten))
 }
 
@@ -75,8 +76,15 @@ pub fn Wool.knit_twin(edit self, yarn: [Row]) {
   }
 }
 
+pub spec fn Wool.has_yarn_for(self, pattern: [Color]) -> Bool {
+  every color: Color {
+    pattern.count(it => it == color) <= @rows(:on_floor).count(row => row.color == color)
+  }
+}
+
 // Picks a row of yarn off the floor for each row of a pattern, or none if a color runs out.
 pub fn Wool.yarn_for(self, pattern: [Color]) -> List<Row>? {
+  claim (result is not none) == @has_yarn_for(pattern)
   claim if result is some(yarn) {
     mittens.pattern_of(yarn) == pattern and every i in 0..yarn.size {
       @where_is(yarn[i]) == :on_floor and not yarn[..i].has(yarn[i])
@@ -85,8 +93,18 @@ pub fn Wool.yarn_for(self, pattern: [Color]) -> List<Row>? {
 
   floor = @rows(:on_floor)
   var picked = List<Row>()
-  for color in pattern {
-    picked.push(try floor.first_where(row => row.color == color and not picked.has(row)))
+  for at, color in pattern {
+    invariant every dye: Color {
+      unpicked(floor, picked, dye) + pattern[..at].count(it => it == dye)
+        == floor.count(row => row.color == dye)
+    }
+
+    prove pattern == pattern[..at] + [color] + pattern[at + 1..]
+    prove pattern[..at].count(it => it == color) < pattern.count(it => it == color)
+    prove if @has_yarn_for(pattern) { unpicked(floor, picked, color) > 0 }
+    next = try floor.first_where(row => row.color == color and not picked.has(row))
+    proof picking_uses_one(floor, picked, next)
+    picked.push(next)
   }
 
   picked
@@ -136,4 +154,21 @@ proof fn same_rows(before: Wool, after: Wool, mitten: Mitten, rows: [Row]) {
   }
 
   if rows.size > 0 { same_rows(before, after, mitten, rows[1..]) }
+}
+
+spec fn unpicked(floor: [Row], picked: [Row], color: Color) -> Int {
+  claim result == 0 or any row in floor { row.color == color and not picked.has(row) }
+
+  floor.count(row => row.color == color and not picked.has(row))
+}
+
+// Picking a row leaves one fewer of its color, and as many of every other.
+proof fn picking_uses_one(floor: [Row], picked: [Row], next: Row) {
+  require mittens.is_in_order(floor) and not picked.has(next)
+  claim every color: Color {
+    used = if floor.has(next) and next.color == color { 1 } else { 0 }
+    unpicked(floor, picked + [next], color) == unpicked(floor, picked, color) - used
+  }
+
+  if floor.size > 0 { picking_uses_one(floor[1..], picked, next) }
 }
