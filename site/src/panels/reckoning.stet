@@ -19,7 +19,7 @@ pub view Reckoning(choice: Choice) {
   <div id="reckoning" class="leaf" role="group" aria-label="The cost" tabindex="-1" autofocus>
     <h2 class="headline">{wording.describe(choice)}</h2>
     <h3 id="price">{wording.price(@cost)}</h3>
-    <Caveat choice={choice}/>
+    <Caveat choice={choice} cost={@cost}/>
     if not @cost.rows.is_empty() {
       <ul aria-label="What would be forgotten">
         for row in @cost.rows {
@@ -35,7 +35,7 @@ pub view Reckoning(choice: Choice) {
   </div>
 }
 
-view Caveat(choice: Choice) {
+view Caveat(choice: Choice, cost: Cost) {
   match choice {
     :cross(mitten, to) if play.tonight.would_scorch(mitten, to) => <p id="caveat">
       "The radiator is hot until {week.clock_time(play.tonight.day.cools_at)}, and will scorch off the fingertip too."
@@ -43,8 +43,8 @@ view Caveat(choice: Choice) {
     :pair(_, _) => <p id="caveat">
       "They'll both be kept, and neither will move or unravel again."
     </p>
-    :knit_twin(mitten) => <p id="caveat">
-      "It takes {play.tonight.pattern(mitten).size} rows of yarn off the floor. The needles can only be used once."
+    :knit_twin(_) => <p id="caveat">
+      "It takes {cost.yarn.size} rows of yarn off the floor. The needles can only be used once."
     </p>
     else => {}
   }

@@ -29,7 +29,13 @@ pub type Refusal =
   | needles_used
   | not_enough_yarn
 
-pub data Cost { hours: Int = 0, rows: List<Row> = [], thrown_out: List<Mitten> = [] }
+pub data Cost {
+  hours: Int = 0,
+  rows: List<Row> = [],
+  // What a twin takes off the floor.
+  yarn: List<Row> = [],
+  thrown_out: List<Mitten> = [],
+}
 
 pub type Company = single | paired(Mitten) | twinned
 
@@ -162,7 +168,8 @@ pub fn Night.cost(self, choice: Choice) -> Cost {
       hours: 1,
       rows: unravelling.stripe(@wool.rows_of(mitten), color),
     }
-    :pair(_, _) | :knit_twin(_) => Cost {}
+    :pair(_, _) => Cost {}
+    :knit_twin(mitten) => Cost { yarn: @wool.yarn_for(@pattern(mitten)) else [] }
     :wait => Cost { hours: 1 }
     :end_night => Cost { hours: @hours_left(), thrown_out: @singles() }
   }
@@ -257,6 +264,16 @@ pub fn Night.choose(edit self, choice: Choice) -> Bool {
     }
   }
 
+  // It takes just the yarn that was named off the floor, and that's all that goes into the twin.
+  claim if result {
+    every row: Row {
+      (old @wool.where_is(row) == :on_floor and @wool.where_is(row) != :on_floor)
+        == shown.yarn.has(row)
+    }
+  }
+
+  claim if result { @twin == old @twin + shown.yarn }
+
   // The caretaker comes at seven, and takes just those who were named.
   claim if result { @is_over == (choice == :end_night) }
   claim if result and @is_over { @hour == last_hour }
@@ -305,6 +322,9 @@ pub fn Night.choose(edit self, choice: Choice) -> Bool {
 
   if @refusal(choice) is not none { return false }
   cost = @cost(choice)
+
+  // Without this step, the claim on the twin's yarn takes a long search.
+  prove every row in cost.rows { @wool.where_is(row) == :in_mitten and not @twin.has(row) }
   @hour += cost.hours
   match choice {
     :cross(mitten, to) => {
@@ -317,8 +337,7 @@ pub fn Night.choose(edit self, choice: Choice) -> Bool {
       @company[Int(second)] = :paired(first)
     }
     :knit_twin(mitten) => {
-      @twin =
-        @wool.yarn_for(pattern_of(@wool.rows_of(mitten))) else panic("the yarn was just counted")
+      @twin = cost.yarn
       @wool.knit_twin(@twin)
       @company[Int(mitten)] = :twinned
     }

@@ -57,6 +57,10 @@ fn Wool.put(edit self, rows: [Row], whereabouts: Whereabouts) {
 pub fn Wool.unravel(edit self, mitten: Mitten, rows: [Row]) {
   proved require every row in rows { row.owner == mitten }
   claim every other: Mitten { other == mitten or @rows_of(other) == old @rows_of(other) }
+  claim every row: Row {
+    @where_is(row) == if rows.has(row) { :on_floor } else { old @where_is(row) }
+  }
+
   claim @rows_of(mitten).size >= old @rows_of(mitten).size - rows.size
 
   @put(rows, :on_floor)
@@ -68,6 +72,10 @@ pub fn Wool.unravel(edit self, mitten: Mitten, rows: [Row]) {
 
 pub fn Wool.knit_twin(edit self, yarn: [Row]) {
   proved require every row in yarn { @where_is(row) == :on_floor }
+  claim every row: Row {
+    @where_is(row) == if yarn.has(row) { :in_twin } else { old @where_is(row) }
+  }
+
   claim every mitten: Mitten { @rows_of(mitten) == old @rows_of(mitten) }
 
   @put(yarn, :in_twin)
