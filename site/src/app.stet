@@ -6,7 +6,17 @@ import ./panels/desk { Desk }
 import ./panels/elevations { Elevations }
 import ./panels/keys
 import ./panels/masthead { Masthead }
+import ./panels/reckoning { Reckoning }
 import ./panels/talk { Talk }
+import ./play
+import ./rules/diary { Diary }
+
+// No button, key or task makes a choice, except for one button on the card that shows its cost.
+claim never uses Diary.choose except [Reckoning]
+claim never uses Diary.choose except [reckoning.AcceptButton]
+
+// Nor can one go around the diary, by writing a save of its own.
+claim never uses Storage.set except [play.write_in_diary]
 
 view Page() {
   <main class="light" on.keydown={keys.press(event)}>

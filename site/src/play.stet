@@ -7,7 +7,7 @@ import ./rules/night { Choice }
 import ./rules/planner
 import ./rules/week { Day }
 
-live diary = storage.slot("diary", Diary {}, on.outside_change: let_go())
+live diary = storage.slot("diary", Diary(), on.outside_change: let_go())
 
 pub live turns = @diary.value.turns()
 pub live tonight = @diary.value.night()
@@ -28,6 +28,8 @@ pub live at_stake: List<Row> = if @considered is some(choice) {
 } else {
   []
 }
+
+fn write_in_diary(change: pure fn(edit Diary)) { @diary.change(change) }
 
 pub fn is_allowed(choice: Choice) -> Bool { @tonight.refusal(choice) is none }
 
@@ -59,22 +61,23 @@ pub fn let_go() {
   @selected = none
 }
 
+// Only the button on the cost's card may call this, as app.stet claims.
 pub fn confirm() {
   choice = @proposal else return
   seen = @tonight
-  @diary.change(it => it.choose(choice, seen))
+  write_in_diary(it => it.choose(choice, seen))
   if choice.payer() is none { let_go() } else { withdraw() }
 }
 
 pub fn take_back() {
   withdraw()
-  @diary.change(it => it.take_back())
+  write_in_diary(it => it.take_back())
 }
 
 // Each night keeps its own progress, so turning to another loses nothing.
 pub fn turn_to(day: Day) {
   let_go()
-  @diary.change(it => it.day = day)
+  write_in_diary(it => it.turn_to(day))
 }
 
 pub action start_over() {
@@ -90,5 +93,5 @@ pub action start_over() {
   // Another tab may have turned to a different night while the question was open.
   if not is_sure or @tonight.day != day { return }
   let_go()
-  @diary.change(it => it.start_over())
+  write_in_diary(it => it.start_over())
 }

@@ -29,10 +29,14 @@ pub view Reckoning(choice: Choice) {
     }
     if @after is some(after) { <Outlook night={after} cost={@cost}/> }
     <div class="answers">
-      <button class="primary" on.click={accept()}>{wording.confirmation(choice)}</button>
+      <AcceptButton choice={choice}/>
       <button on.click={play.withdraw()}>"Not yet"</button>
     </div>
   </div>
+}
+
+view AcceptButton(choice: Choice) {
+  <button class="primary" on.click={accept()}>{wording.confirmation(choice)}</button>
 }
 
 view Caveat(choice: Choice, cost: Cost) {

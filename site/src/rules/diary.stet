@@ -4,19 +4,39 @@ import json { Json }
 import ./night { Choice, Night }
 import ./week { Day }
 
-pub data Diary is Json {
-  day: Day = :monday,
+pub type Diary {
+  pub readonly day: Day = :monday,
   choices: Map<Day, List<Choice>> = Map(),
   // The most memories that each night has ended with, when all seven were saved.
-  records: Map<Day, Int> = Map(),
+  pub readonly records: Map<Day, Int> = Map(),
 }
+  // Only `choose` moves a night on. Other files can't write the choices at all.
+  claim every method except [choose] {
+    every day: Day { begins_with(old @choices_on(day), @choices_on(day)) }
+  }
+
+pub Diary is Json
+
+spec fn begins_with(choices: [Choice], first: [Choice]) -> Bool {
+  first.size <= choices.size and first == choices[..first.size]
+}
+
+pub fn Diary.new() -> Diary {
+  claim every day: Day { result.choices_on(day).is_empty() }
+
+  Diary {}
+}
+
+fn Diary.choices_on(self, day: Day) -> List<Choice> { @choices.get(day) else [] }
 
 pub data Turn { before: Night, choice: Choice, after: Night }
 
 // Tonight so far, which stops short at any choice that the rules refuse.
 pub fn Diary.turns(self) -> List<Turn> {
+  claim begins_with(@choices_on(@day), result.map(turn => turn.choice))
+
   var night = Night(@day), turns = List<Turn>()
-  for choice in @choices.get(@day) else [] {
+  for choice in @choices_on(@day) {
     after = night.after([choice]) else break
     turns.push(Turn { before: night, choice, after })
     night = after
@@ -32,6 +52,15 @@ fn Diary.choices_made(self) -> List<Choice> { @turns().map(turn => turn.choice) 
 // `seen` is the night in which the player was shown the cost. If another tab has moved on since,
 // the choice might cost something else, so it isn't made.
 pub fn Diary.choose(edit self, choice: Choice, seen: Night) {
+  claim if old @night() == seen and seen.after([choice]) is not none {
+    @choices_on(@day) == old @choices_made() + [choice]
+  } else {
+    identical(self, old self)
+  }
+
+  claim @day == old @day
+    and every day: Day { day == @day or @choices_on(day) == old @choices_on(day) }
+
   if @night() != seen { return }
   after = seen.after([choice]) else return
   @choices[@day] = @choices_made() + [choice]
@@ -47,3 +76,5 @@ pub fn Diary.take_back(edit self) {
 }
 
 pub fn Diary.start_over(edit self) { @choices[@day] = [] }
+
+pub fn Diary.turn_to(edit self, day: Day) { @day = day }

@@ -37,7 +37,8 @@ test "whatever is chosen, the words of an unravelled memory are nowhere" (
   day: Day,
   choices: List<Choice>,
 ) {
-  var diary = Diary { day }
+  var diary = Diary()
+  diary.turn_to(day)
   for choice in choices.filter(it => it != :end_night) + [:end_night] {
     diary.choose(choice, diary.night())
   }
