@@ -1,4 +1,7 @@
+import json
 import test_tabs { BrowserTab, css, role }
+import ./rules/night { Choice }
+import ./rules/week { Day }
 
 pub const colors = ["red", "yellow", "green", "navy", "pink", "sky"]
 
@@ -12,6 +15,13 @@ pub fn elevation(tab: BrowserTab, name: Str) -> Text {
 
   expect tab.texts(css("#elevation-{name} .row-count")) == ["{initials.size}"]
   initials
+}
+
+// Saves a night of these choices, as another tab would, and the page turns to it.
+pub fn resume(tab: BrowserTab, day: Day, choices: List<Choice>) {
+  save = `{"day":"DAY","choices":[["DAY",CHOICES]],"records":[]}`.replace("DAY", day.name)
+  tab.store(:local, "diary", save.replace("CHOICES", json.encode(choices)))
+  expect tab.count(css(".scene")) == choices.size + 1
 }
 
 pub fn pick(tab: BrowserTab, name: Str) {

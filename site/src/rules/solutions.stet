@@ -2,7 +2,7 @@
 import ./night { Choice, Night }
 import ./week { Day }
 
-table solution(day: Day) -> List<Choice> {
+pub table solution(day: Day) -> List<Choice> {
   :monday    => [:give_up(:admiral, :red), :cross(:admiral, :stool), :cross(:admiral, :basket), :give_up(:biscuit, :sky), :cross(:fizz, :sill), :pair(:biscuit, :fizz), :cross(:cashmere, :pegs), :cross(:cashmere, :bench), :give_up(:darn, :sky), :pair(:cashmere, :darn), :cross(:eider, :stool), :give_up(:gosling, :yellow), :pair(:eider, :gosling), :knit_twin(:admiral)]
   :tuesday   => [:give_up(:gosling, :red), :cross(:gosling, :basket), :give_up(:admiral, :sky), :cross(:admiral, :cubbies), :give_up(:fizz, :navy), :give_up(:biscuit, :yellow), :give_up(:eider, :pink), :cross(:eider, :boots), :pair(:biscuit, :eider), :give_up(:darn, :sky), :cross(:fizz, :cubbies), :pair(:admiral, :fizz), :cross(:cashmere, :sill), :cross(:cashmere, :bench), :pair(:cashmere, :darn), :knit_twin(:gosling)]
   :wednesday => [:give_up(:eider, :red), :cross(:eider, :basket), :give_up(:admiral, :yellow), :cross(:admiral, :trunk), :give_up(:darn, :yellow), :give_up(:darn, :pink), :pair(:admiral, :darn), :give_up(:biscuit, :sky), :cross(:fizz, :pegs), :pair(:biscuit, :fizz), :give_up(:cashmere, :green), :cross(:cashmere, :pegs), :give_up(:gosling, :sky), :cross(:gosling, :pegs), :pair(:cashmere, :gosling), :knit_twin(:eider)]
