@@ -1,5 +1,10 @@
 import test_tabs { css, open_tab }
-import ../helpers { give_up, wait_hours }
+import ../helpers { give_up, pick, resume, wait_hours }
+import ../rules/mittens { Mitten }
+import ../rules/night { Night }
+import ../rules/solutions { solution }
+import ../rules/week { Day }
+import ../story/giveaways { own_words_in, stems }
 
 with test_tabs
 
@@ -27,4 +32,25 @@ test "a later conversation goes on without what was forgotten" {
   expect tab.texts(css(".gap")) == ["No. I don't think I ever held anyone's. It sounds lovely."]
   expect not tab.has_text(css("body"), "hospital")
   expect not tab.has_text(css("body"), "Three is a great many")
+}
+
+test "by morning, nothing on the page has a word of an unravelled memory" {
+  set_time_limit(120s)
+  day = each(Day.all)
+  choices = solution(day) + [:end_night]
+  wool = Night(day).after(choices)?.wool else panic("the solution was refused")
+  tab = open_tab("/")
+  resume(tab, day, choices)
+  var shown = tab.screen()
+  for mitten in Mitten.all {
+    pick(tab, mitten.title)
+    shown += tab.screen()
+  }
+
+  // The page has these words for reasons of its own, as in "a white card model".
+  its_own = stems("Cashmere hours saved unravel white")
+  words = Set.of(stems(shown).keys().filter(word => not its_own.has(word)))
+  expect Row.all.filter(row => not wool.remembers(row)).flat_map(row => own_words_in(words, row))
+    == []
+  for row in Row.all { expect shown.contains(row.memory) == wool.remembers(row) }
 }

@@ -5,6 +5,7 @@ import ../rules/night { Choice, Night }
 import ../rules/wool { Wool }
 import ./hours
 import ./lines { Line }
+import ./memories
 import ./remarks { Occasion }
 
 pub data Scene { hour: Int, choice: Choice?, lines: List<Line> }
@@ -13,9 +14,13 @@ pub data Scene { hour: Int, choice: Choice?, lines: List<Line> }
 pub fn conversation(turns: [Turn], wool: Wool) -> List<Scene> {
   claim every scene in result {
     every line in scene.lines {
-      if lines.recalled_by(line) is some(row) { wool.remembers(row) }
+      if line is :telling(row) | :reply(row) { wool.remembers(row) }
     }
   }
+
+  // No scene fetches a memory's words, to put in a line that isn't marked with it.
+  claim never uses memories.telling
+  claim never uses memories.reply except [lines.turn_to_speak]
 
   as_spoken(turns).map(scene => Scene { ..scene, lines: lines.as_remembered(scene.lines, wool) })
 }
