@@ -1,3 +1,5 @@
+import random
+import ./slow_search { Search }
 import ./solutions
 import ./week { Day }
 
@@ -61,7 +63,54 @@ test "with two hours left, the planner agrees with trying everything" {
     )
   }
 
-  expect (plan_for(night)?.memories else 0) == best_by_trying_everything(night)
+  best = best_by_trying_everything(night)
+  expect (plan_for(night)?.memories else 0) == best
+  expect (Search(night).most_memories() else 0) == best
+}
+
+// Compares all that the page shows of the planner with the slow search, and plays its plan.
+fn checked_plan(night: Night) -> Plan? {
+  (options, search) = (rescues(night), Search(night))
+  for i, mitten in Mitten.all {
+    for other in Mitten.all[i..] {
+      rescue = closest_match(options, mitten, if other == mitten { none } else { other })
+      expect rescue.map(it => (Int(it.pattern.size), it.route.hours()))
+        == search.closest_match(mitten, other)
+    }
+  }
+
+  found = best_plan(night, options)
+  expect found?.memories == search.most_memories()
+  plan = try found
+  ending = night.after(plan.choices) else panic("the plan was refused")
+  expect ending.singles().is_empty() and ending.memories_saved() == plan.memories
+  plan
+}
+
+test "at dusk and after every first choice, the planner agrees with the slow search" {
+  set_time_limit(180s)
+  dusk = Night(each(Day.all))
+  expect checked_plan(dusk)?.memories == solutions.most_memories(dusk.day)
+  for choice in hourly_choices(dusk) { _ = checked_plan(dusk.after([choice]) else continue) }
+}
+
+// This player takes any choice that isn't fatal, and so soon has no hour or yarn to spare. That's
+// where a slip in the planner would change its answer.
+test "at every hour of a reckless night, the planner agrees with the slow search" {
+  set_time_limit(180s)
+  var night = Night(each(Day.all)), dice = random.new(each(1, 2, 3, 4)), warnings = 0
+  while not night.singles().is_empty() {
+    var tries = (hourly_choices(night) + free_choices(night)).filter_map(it => night.after([it]))
+    dice.shuffle(edit tries)
+    while checked_plan(tries.last() else panic("it promised a way, and there's none")) is none {
+      warnings += 1
+      tries.pop()
+    }
+
+    night = tries[tries.size - 1]
+  }
+
+  expect warnings > 0
 }
 
 test "the closest match is the longest pattern that both can reach, in the fewest hours" {

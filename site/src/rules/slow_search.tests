@@ -1,0 +1,142 @@
+// A slow model of the planner, which can search a whole night. It shares none of the planner's code,
+// plays each step through the real rules, and never drops a way for being slower than another.
+//
+// It takes two things for granted: that mittens don't get in each other's way, and that one hour is
+// like another but for the radiator. planner.tests checks it against trying everything.
+import ./mittens { Color, Mitten, Row }
+import ./night { Choice, Night }
+import ./room { Place }
+
+// Hours, by what the radiator was like in them.
+data Hours { hot: Int = 0, cold: Int = 0 }
+
+fn Hours.plus(self, other: Hours) -> Hours { Hours { hot: @hot + other.hot, cold: @cold + other.cold } }
+fn Hours.fit_in(self, left: Hours) -> Bool { @hot <= left.hot and @cold <= left.cold }
+
+fn once_cool(night: Night) -> Night {
+  var later = night
+  while later.is_radiator_hot() and later.choose(:wait) {}
+
+  later
+}
+
+fn hours_left(night: Night) -> Hours {
+  cool = once_cool(night)
+  Hours { hot: cool.hour - night.hour, cold: cool.hours_left() }
+}
+
+// Where a mitten may end up and what it looks like there, with all the hours that that can take.
+type Fates = Map<(Place, List<Color>), Set<Hours>>
+
+fn fates_of(start: Night, mitten: Mitten) -> Fates {
+  steps = Place.all.map(to => Choice.cross(mitten, to)) + Color.all.map(color => Choice.give_up(mitten, color))
+  var fates: Fates = Map(), seen = Set<(Place, List<Color>, Hours, Int)>()
+  var to_try: List<(Night, Hours)> = [(start, Hours {})]
+  while to_try.pop() is some((night, spent)) {
+    (place, pattern) = (night.place_of(mitten), night.pattern(mitten))
+    if seen.has((place, pattern, spent, night.hour)) { continue }
+    seen.add((place, pattern, spent, night.hour))
+    fates.get_or_insert((place, pattern), Set()).add(spent)
+
+    this_hour = if night.is_radiator_hot() { Hours { hot: 1 } } else { Hours { cold: 1 } }
+    to_try.push((once_cool(night), spent))
+    for step in steps { to_try.push((night.after([step]) else continue, spent.plus(this_hour))) }
+  }
+
+  fates
+}
+
+data Way { pattern: List<Color>, hours: Hours }
+
+// The ways to save each two mittens. A mitten that's named twice is saved by the twin.
+pub type Search { night: Night, left: Hours, ways: Map<(Mitten, Mitten), Set<Way>> }
+
+pub fn Search.new(night: Night) -> Search {
+  left = hours_left(night)
+  fates = Map.of(night.singles(), mitten => (mitten, fates_of(night, mitten)))
+  var ways = Map<(Mitten, Mitten), Set<Way>>()
+  for mitten, own in fates {
+    if not night.are_needles_used() { ways[(mitten, mitten)] = ways_to_knit(own) }
+    for other, others in fates {
+      if Int(mitten) < Int(other) { ways[(mitten, other)] = ways_to_pair(own, others, left) }
+    }
+  }
+
+  Search { night, left, ways }
+}
+
+fn ways_to_knit(fates: Fates) -> Set<Way> {
+  var ways = Set<Way>()
+  for fate, times in fates {
+    if fate.0 != :basket { continue }
+    for hours in times { ways.add(Way { pattern: fate.1, hours }) }
+  }
+
+  ways
+}
+
+fn ways_to_pair(first: Fates, second: Fates, left: Hours) -> Set<Way> {
+  var ways = Set<Way>()
+  for fate, times in first {
+    other_times = second.get(fate) else continue
+    for hours in times.keys().flat_map(own => other_times.keys().map(other => own.plus(other))) {
+      if hours.fit_in(left) { ways.add(Way { pattern: fate.1, hours }) }
+    }
+  }
+
+  ways
+}
+
+// The most rows that two mittens can match in, and the fewest hours that that takes.
+pub fn Search.closest_match(self, first: Mitten, second: Mitten) -> (Int, Int)? {
+  (try @ways.get((first, second))).keys().map(way => (Int(way.pattern.size), way.hours.hot + way.hours.cold)).max_by(it => (it.0, -it.1))
+}
+
+// Some mittens have been saved. `yarn` is how many rows of each color aren't in a saved one.
+data Progress { unsaved: List<Mitten>, has_twin: Bool, spent: Hours, yarn: [Int; 6], memories: Int }
+
+fn Progress.set_aside(edit self, pattern: [Color]) {
+  for color in pattern { @yarn[Int(color)] -= 1 }
+}
+
+fn progress_in(night: Night) -> Progress {
+  var progress = Progress { unsaved: night.singles(), has_twin: night.are_needles_used(), spent: Hours {}, yarn: [0; 6], memories: 0 }
+  for row in Row.all { progress.yarn[Int(row.color)] += 1 }
+  progress.set_aside(mittens.pattern_of(night.twin))
+  for mitten in Mitten.all.filter(it => not night.is_single(it)) {
+    progress.set_aside(night.pattern(mitten))
+    progress.memories += night.pattern(mitten).size
+  }
+
+  progress
+}
+
+fn Progress.saving(self, first: Mitten, second: Mitten, way: Way) -> Progress {
+  var next = self
+  next.unsaved.retain(mitten => mitten != first and mitten != second)
+  next.has_twin = @has_twin or first == second
+  next.spent = @spent.plus(way.hours)
+  next.set_aside(way.pattern + way.pattern)
+  next.memories += way.pattern.size * if first == second { 1 } else { 2 }
+  next
+}
+
+// The most memories that the night can end with when all seven are saved, or none if they can't be.
+pub fn Search.most_memories(self) -> Int? {
+  var endings = List<Int>(), seen = Set<Progress>()
+  var to_try: List<Progress> = [progress_in(@night)]
+  while to_try.pop() is some(progress) {
+    if progress.yarn.any(rows => rows < 0) or seen.has(progress) { continue }
+    seen.add(progress)
+    if progress.unsaved.is_empty() { endings.push(progress.memories) }
+    for second in progress.unsaved {
+      first = progress.unsaved[0]
+      if first == second and progress.has_twin { continue }
+      for way in @ways.get((first, second)) else continue {
+        if progress.spent.plus(way.hours).fit_in(@left) { to_try.push(progress.saving(first, second, way)) }
+      }
+    }
+  }
+
+  endings.max()
+}
