@@ -60,3 +60,14 @@ test "a card lists just the memories that its mitten then forgets" {
   after = remembered(tab, "Biscuit")
   expect not listed.is_empty() and listed == before.filter(memory => not after.has(memory))
 }
+
+// Friday has no hour to spare, so its very first choice can be the fatal one.
+test "a card's outlook is for the night as it would be after the choice" {
+  tab = open_tab("/")
+  tab.click("Fri")
+  pick(tab, "Darn")
+  tab.click("Cross to the basket")
+  expect tab.texts(css("#outlook")) == ["All seven can still be saved after this."]
+  tab.click("Wait an hour")
+  expect tab.texts(css("#outlook")) == ["After this, there's no way to save all seven."]
+}

@@ -255,6 +255,7 @@ pub fn Night.choose(edit self, choice: Choice) -> Bool {
   spec shown = old @cost(choice)
   claim result == (old @refusal(choice) is none)
   claim result or identical(self, old self)
+  claim @day == old @day
 
   // A choice costs exactly the hours and the memories that it was said to.
   claim if result { @hour == old @hour + shown.hours }
@@ -350,6 +351,11 @@ pub fn Night.choose(edit self, choice: Choice) -> Bool {
 
 // The night after some choices, or none if one of them is refused.
 pub fn Night.after(self, choices: [Choice]) -> Night? {
+  claim if choices is [choice] { (result is none) == (@refusal(choice) is not none) }
+  claim if result is some(later) {
+    later.day == @day and every row: Row { @wool.remembers(row) or not later.wool.remembers(row) }
+  }
+
   var later = self
   for choice in choices {
     if not later.choose(choice) { return none }

@@ -157,8 +157,21 @@ fn complete(draft: Draft, options: [Rescue], night: Night, edit best: Draft?) {
 
 // This is none if it's too late to save everyone. `options` are the night's `rescues`.
 pub fn best_plan(night: Night, options: [Rescue]) -> Plan? {
+  // The search isn't proved. This holds because each plan is played through before it's given out.
+  claim if result is some(plan) {
+    night.after(plan.choices) is some(ending)
+      and ending.memories_saved() == plan.memories
+      and every mitten: Mitten { not ending.is_single(mitten) }
+  }
+
   var best: Draft? = none
   complete(first_draft(night), options.sorted_by(it => it.route.hours()), night, edit best)
   draft = try best
-  Plan { choices: draft.route.choices(night) + draft.pairings.reversed(), memories: draft.memories }
+  choices = draft.route.choices(night) + draft.pairings.reversed()
+  ending = night.after(choices) else panic("the rules refused the plan")
+  if not ending.singles().is_empty() or ending.memories_saved() != draft.memories {
+    panic("the plan doesn't end as it promised")
+  }
+
+  Plan { choices, memories: draft.memories }
 }

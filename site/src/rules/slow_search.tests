@@ -1,5 +1,6 @@
-// A slow model of the planner, which can search a whole night. It shares none of the planner's code,
-// plays each step through the real rules, and never drops a way for being slower than another.
+// A slow model of the planner, which can search a whole night. It shares none of the planner's
+// code, plays each step through the real rules, and never drops a way for being slower than
+// another.
 //
 // It takes two things for granted: that mittens don't get in each other's way, and that one hour is
 // like another but for the radiator. planner.tests checks it against trying everything.
@@ -10,7 +11,10 @@ import ./room { Place }
 // Hours, by what the radiator was like in them.
 data Hours { hot: Int = 0, cold: Int = 0 }
 
-fn Hours.plus(self, other: Hours) -> Hours { Hours { hot: @hot + other.hot, cold: @cold + other.cold } }
+fn Hours.plus(self, other: Hours) -> Hours {
+  Hours { hot: @hot + other.hot, cold: @cold + other.cold }
+}
+
 fn Hours.fit_in(self, left: Hours) -> Bool { @hot <= left.hot and @cold <= left.cold }
 
 fn once_cool(night: Night) -> Night {
@@ -29,7 +33,8 @@ fn hours_left(night: Night) -> Hours {
 type Fates = Map<(Place, List<Color>), Set<Hours>>
 
 fn fates_of(start: Night, mitten: Mitten) -> Fates {
-  steps = Place.all.map(to => Choice.cross(mitten, to)) + Color.all.map(color => Choice.give_up(mitten, color))
+  steps = Place.all.map(to => Choice.cross(mitten, to))
+    + Color.all.map(color => Choice.give_up(mitten, color))
   var fates: Fates = Map(), seen = Set<(Place, List<Color>, Hours, Int)>()
   var to_try: List<(Night, Hours)> = [(start, Hours {})]
   while to_try.pop() is some((night, spent)) {
@@ -40,7 +45,9 @@ fn fates_of(start: Night, mitten: Mitten) -> Fates {
 
     this_hour = if night.is_radiator_hot() { Hours { hot: 1 } } else { Hours { cold: 1 } }
     to_try.push((once_cool(night), spent))
-    for step in steps { to_try.push((night.after([step]) else continue, spent.plus(this_hour))) }
+    for step in steps {
+      to_try.push((night.after([step]) else continue, spent.plus(this_hour)))
+    }
   }
 
   fates
@@ -89,7 +96,9 @@ fn ways_to_pair(first: Fates, second: Fates, left: Hours) -> Set<Way> {
 
 // The most rows that two mittens can match in, and the fewest hours that that takes.
 pub fn Search.closest_match(self, first: Mitten, second: Mitten) -> (Int, Int)? {
-  (try @ways.get((first, second))).keys().map(way => (Int(way.pattern.size), way.hours.hot + way.hours.cold)).max_by(it => (it.0, -it.1))
+  (try @ways.get((first, second))).keys()
+    .map(way => (Int(way.pattern.size), way.hours.hot + way.hours.cold))
+    .max_by(it => (it.0, -it.1))
 }
 
 // Some mittens have been saved. `yarn` is how many rows of each color aren't in a saved one.
@@ -100,7 +109,14 @@ fn Progress.set_aside(edit self, pattern: [Color]) {
 }
 
 fn progress_in(night: Night) -> Progress {
-  var progress = Progress { unsaved: night.singles(), has_twin: night.are_needles_used(), spent: Hours {}, yarn: [0; 6], memories: 0 }
+  var progress = Progress {
+    unsaved: night.singles(),
+    has_twin: night.are_needles_used(),
+    spent: Hours {},
+    yarn: [0; 6],
+    memories: 0,
+  }
+
   for row in Row.all { progress.yarn[Int(row.color)] += 1 }
   progress.set_aside(mittens.pattern_of(night.twin))
   for mitten in Mitten.all.filter(it => not night.is_single(it)) {
@@ -133,7 +149,9 @@ pub fn Search.most_memories(self) -> Int? {
       first = progress.unsaved[0]
       if first == second and progress.has_twin { continue }
       for way in @ways.get((first, second)) else continue {
-        if progress.spent.plus(way.hours).fit_in(@left) { to_try.push(progress.saving(first, second, way)) }
+        if progress.spent.plus(way.hours).fit_in(@left) {
+          to_try.push(progress.saving(first, second, way))
+        }
       }
     }
   }
