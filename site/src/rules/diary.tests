@@ -1,3 +1,5 @@
+import ./solutions { solution }
+
 test "a choice isn't made if the night has changed since its cost was shown" {
   var diary = Diary {}
   dusk = diary.night()
@@ -24,4 +26,46 @@ test "taking back and starting over leave the other nights alone" {
   expect diary.night() == Night(:friday)
   diary.day = :monday
   expect diary.night().hour == 3
+}
+
+type Step = choose(Choice) | play_solution | take_back | start_over | turn_to(Day) | reload
+type Steps = List<Step> where it.size <= 24
+
+table choices_in(step: Step, day: Day) -> List<Choice> {
+  :choose(choice) | _ => [choice]
+  :play_solution  | _ => solution(day) + [:end_night]
+  _               | _ => []
+}
+
+test "the diary agrees with a plain stack of nights for each day" (steps: Steps) {
+  var diary = Diary(), day = Day.monday, records = Map<Day, Int>()
+  var stacks = Day.all.map(it => List.filled(1, Night(it)))
+  for step in steps {
+    if step is :turn_to(other) { day = other }
+    edit stack = stacks[Int(day)]
+    match step {
+      :choose(_) | :play_solution => for choice in choices_in(step, day) {
+        var night = stack[stack.size - 1]
+        diary.choose(choice, night)
+        if night.choose(choice) { stack.push(night) }
+      }
+      :take_back => {
+        diary.take_back()
+        stack.truncate(max(stack.size - 1, 1))
+      }
+      :start_over => {
+        diary.start_over()
+        stack.truncate(1)
+      }
+      :turn_to(_) => diary.turn_to(day)
+      :reload => diary = json.decode<Diary>(json.encode(diary))
+    }
+
+    latest = stack[stack.size - 1]
+    if latest.is_over and latest.singles().is_empty() {
+      records[day] = max(records.get(day) else 0, latest.wool.rows(:in_mitten).size)
+    }
+
+    expect diary.night() == latest and diary.records == records
+  }
 }
