@@ -1,7 +1,7 @@
 // app.stet claims that only one button makes a choice. These press everything to see that it's so,
 // and that the choice is the one on the card. They find the buttons, so a new one is pressed too.
 import json
-import test_tabs { BrowserTab, css, open_tab }
+import test_tabs { BrowserTab, css, open_tab, wait }
 import ./helpers { resume }
 import ./panels/wording
 import ./rules/solutions { solution }
@@ -106,6 +106,16 @@ test "no key moves the night on" {
     expect choices_saved(tab) == if key == "z" { before[..before.size - 1] } else { before }
     if tab.screen() != screen { set_up(tab, stage, desk) }
   }
+}
+
+test "a cost isn't accepted by pointing at its button, by the focus, or by waiting" {
+  tab = open_tab("/")
+  set_up(tab, each(Stage.all.filter(stage => stage != :morning)), :cost_on_show)
+  before = choices_saved(tab)
+  tab.hover(css("#reckoning .primary"))
+  tab.focus(css("#reckoning .primary"))
+  wait(10m)
+  expect choices_saved(tab) == before and tab.count(css("#reckoning")) == 1
 }
 
 test "a cost isn't accepted if another tab has changed it, and this one never heard" {
