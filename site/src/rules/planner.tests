@@ -68,9 +68,26 @@ test "with two hours left, the planner agrees with trying everything" {
   expect (Search(night).most_memories() else 0) == best
 }
 
+// A way that's pruned by mistake seldom changes the best ending, so this looks for each one.
+fn expect_no_way_is_lost(options: [Rescue], search: Search) {
+  for saved, ways in search.ways {
+    theirs = options.filter(it => (it.mitten, it.partner else it.mitten) == saved)
+    for way in ways {
+      (hot, cold) = (way.hours.hot, way.hours.cold)
+      expect theirs.any(
+        it => it.pattern == way.pattern
+          and it.route.hours() <= hot + cold
+          and it.route.while_hot.size <= hot
+          and it.route.once_cold.size <= cold
+      )
+    }
+  }
+}
+
 // Compares all that the page shows of the planner with the slow search, and plays its plan.
 fn checked_plan(night: Night) -> Plan? {
   (options, search) = (rescues(night), Search(night))
+  expect_no_way_is_lost(options, search)
   for i, mitten in Mitten.all {
     for other in Mitten.all[i..] {
       rescue = closest_match(options, mitten, if other == mitten { none } else { other })
@@ -92,6 +109,12 @@ test "at dusk and after every first choice, the planner agrees with the slow sea
   dusk = Night(each(Day.all))
   expect checked_plan(dusk)?.memories == solutions.most_memories(dusk.day)
   for choice in hourly_choices(dusk) { _ = checked_plan(dusk.after([choice]) else continue) }
+}
+
+test "at every hour of an idle night, the planner agrees with the slow search" {
+  set_time_limit(120s)
+  var night = Night(each(Day.all))
+  while night.choose(:wait) { _ = checked_plan(night) }
 }
 
 // This player takes any choice that isn't fatal, and so soon has no hour or yarn to spare. That's

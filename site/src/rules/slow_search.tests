@@ -9,7 +9,7 @@ import ./night { Choice, Night }
 import ./room { Place }
 
 // Hours, by what the radiator was like in them.
-data Hours { hot: Int = 0, cold: Int = 0 }
+pub data Hours { hot: Int = 0, cold: Int = 0 }
 
 fn Hours.plus(self, other: Hours) -> Hours {
   Hours { hot: @hot + other.hot, cold: @cold + other.cold }
@@ -53,10 +53,10 @@ fn fates_of(start: Night, mitten: Mitten) -> Fates {
   fates
 }
 
-data Way { pattern: List<Color>, hours: Hours }
+pub data Way { pattern: List<Color>, hours: Hours }
 
 // The ways to save each two mittens. A mitten that's named twice is saved by the twin.
-pub type Search { night: Night, left: Hours, ways: Map<(Mitten, Mitten), Set<Way>> }
+pub type Search { night: Night, left: Hours, pub readonly ways: Map<(Mitten, Mitten), Set<Way>> }
 
 pub fn Search.new(night: Night) -> Search {
   left = hours_left(night)
