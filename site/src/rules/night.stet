@@ -202,7 +202,8 @@ spec fn Night.can_spare(self, mitten: Mitten, rows: Int) -> Bool {
 
 // Why a choice can't be made now, or none if it can.
 pub fn Night.refusal(self, choice: Choice) -> Refusal? {
-  claim (result is none) == @allows(choice)
+  // The proof is much quicker when it takes one kind of choice at a time.
+  claim (result is none) == @allows(choice) by { cases choice }
 
   if @is_over { return :night_is_over }
   cost = @cost(choice)

@@ -34,7 +34,6 @@ pub fn Wool.rows(self, whereabouts: Whereabouts) -> List<Row> {
   claim every row: Row { result.has(row) == (@where_is(row) == whereabouts) }
   claim mittens.is_in_order(result)
 
-  prove mittens.is_in_order(Row.all)
   @among(Row.all, whereabouts)
 }
 
