@@ -130,3 +130,18 @@ test "a cost isn't accepted if another tab has changed it, and this one never he
   expect choices_saved(tab) == ["Fizz gives up the green stripe"]
   expect helpers.elevation(tab, "fizz") == "YYRNNP" and tab.count(css("#reckoning")) == 0
 }
+
+test "Take back and Start over spare another night, if this tab never heard that it was begun" {
+  tab = open_tab("/")
+  helpers.wait_hours(tab, 2)
+  monday = tab.stored(:local, "diary")
+  tab.click("Tue")
+  helpers.give_up(tab, "Fizz", "red")
+  tuesday = tab.stored(:local, "diary")
+  tab.store(:local, "diary", monday)
+  tab.store(:local, "diary", tuesday, is_heard: false)
+
+  for button in each("Take back", "Start over,Begin again").split(',') { tab.click(button) }
+  expect choices_saved(tab) == ["Everyone waits", "Everyone waits", "Fizz gives up the red stripe"]
+  expect tab.has_text(css(".caption"), "Tuesday night")
+}
