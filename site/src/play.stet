@@ -71,7 +71,8 @@ pub fn confirm() {
 
 pub fn take_back() {
   withdraw()
-  write_in_diary(it => it.take_back())
+  seen = @turns
+  write_in_diary(it => it.take_back(seen))
 }
 
 // Each night keeps its own progress, so turning to another loses nothing.
@@ -83,7 +84,7 @@ pub fn turn_to(day: Day) {
 pub action start_over() {
   skip if running
 
-  day = @tonight.day
+  (day, seen) = (@tonight.day, @turns)
   is_sure = await dialog.confirm(
     "Begin {day.title} night again?",
     detail: "Tonight's choices will be gone. Your best ending is kept.",
@@ -93,5 +94,5 @@ pub action start_over() {
   // Another tab may have turned to a different night while the question was open.
   if not is_sure or @tonight.day != day { return }
   let_go()
-  write_in_diary(it => it.start_over())
+  write_in_diary(it => it.start_over(seen))
 }

@@ -62,6 +62,15 @@ fn controls_in(tab: BrowserTab, parent: Str) -> List<Text> {
   found
 }
 
+// A real click in the model would need Chromium, which is much slower.
+fn press_control(tab: BrowserTab, control: Str) {
+  if tab.count(css(control + ":is(#stage *)")) == 1 {
+    tab.fire_event(css(control), "click")
+  } else {
+    tab.click(css(control))
+  }
+}
+
 test "no button moves the night on, except the one that accepts the cost on show" {
   set_time_limit(300s)
   (stage, desk) = (each(Stage.all), each(Desk.all))
@@ -81,13 +90,7 @@ test "no button moves the night on, except the one that accepts the cost on show
       before
     }
 
-    // A real click in the model would need Chromium, which is much slower.
-    if tab.count(css(control + ":is(#stage *)")) == 1 {
-      tab.fire_event(css(control), "click")
-    } else {
-      tab.click(css(control))
-    }
-
+    press_control(tab, control)
     expect choices_saved(tab) == expected
     if tab.screen() != screen { set_up(tab, stage, desk) }
   }
@@ -144,4 +147,23 @@ test "Take back and Start over spare another night, if this tab never heard that
   for button in each("Take back", "Start over,Begin again").split(',') { tab.click(button) }
   expect choices_saved(tab) == ["Everyone waits", "Everyone waits", "Fizz gives up the red stripe"]
   expect tab.has_text(css(".caption"), "Tuesday night")
+}
+
+test "no button in a tab that has fallen behind changes the choices that another has saved" {
+  set_time_limit(300s)
+  tab = open_tab("/")
+
+  // The other tab has gone further, gone back, or turned to another night.
+  (day, count) = each((Day.monday, 12), (Day.monday, 3), (Day.friday, 10))
+  resume(tab, day, solution(day)[..count])
+  (elsewhere, choices) = (tab.stored(:local, "diary"), choices_saved(tab))
+
+  set_up(tab, :crossing, :cost_on_show)
+  for control in controls_in(tab, "body") {
+    tab.store(:local, "diary", elsewhere, is_heard: false)
+    press_control(tab, control)
+    if tab.is_visible("Begin again") { tab.click("Begin again") }
+    expect choices_saved(tab) == choices
+    set_up(tab, :crossing, :cost_on_show)
+  }
 }

@@ -14,6 +14,17 @@ pub type Diary {
   claim every method except [choose] {
     every day: Day { begins_with(old @choices_on(day), @choices_on(day)) }
   }
+  // Only these three change any choices, and each is told what the player saw.
+  claim every method except [choose, take_back, start_over] {
+    every day: Day { @choices_on(day) == old @choices_on(day) }
+  }
+  // Nothing touches another night, or makes a best ending worse.
+  claim every method {
+    every day: Day {
+      (day == old @day or @choices_on(day) == old @choices_on(day))
+        and (@records.get(day) else 0) >= (old @records.get(day) else 0)
+    }
+  }
 
 pub Diary is Json
 
@@ -69,12 +80,24 @@ pub fn Diary.choose(edit self, choice: Choice, seen: Night) {
   }
 }
 
-pub fn Diary.take_back(edit self) {
+// In these two, `seen` is tonight as the player was shown it. If another tab has moved on since,
+// they'd erase choices that the player didn't mean, so they do nothing.
+pub fn Diary.take_back(edit self, seen: [Turn]) {
+  claim if old @turns() == seen {
+    @choices_on(@day) == (old @choices_made())[..max(seen.size - 1, 0)]
+  } else {
+    identical(self, old self)
+  }
+
   var choices = @choices_made()
   choices.pop()
   @choices[@day] = choices
 }
 
-pub fn Diary.start_over(edit self) { @choices[@day] = [] }
+pub fn Diary.start_over(edit self, seen: [Turn]) {
+  claim if old @turns() == seen { @choices_on(@day).is_empty() } else { identical(self, old self) }
+
+  @choices[@day] = []
+}
 
 pub fn Diary.turn_to(edit self, day: Day) { @day = day }

@@ -19,10 +19,10 @@ test "a save is played only as far as the rules allow, and goes on from there" {
 test "taking back and starting over leave the other nights alone" {
   var diary = Diary { day: :friday }
   for day in Day.all { diary.choices[day] = [:wait, :wait, :wait] }
-  diary.take_back()
+  diary.take_back(diary.turns())
   expect diary.night().hour == 2
-  diary.start_over()
-  diary.take_back()
+  diary.start_over(diary.turns())
+  diary.take_back(diary.turns())
   expect diary.night() == Night(:friday)
   diary.day = :monday
   expect diary.night().hour == 3
@@ -50,11 +50,11 @@ test "the diary agrees with a plain stack of nights for each day" (steps: Steps)
         if night.choose(choice) { stack.push(night) }
       }
       :take_back => {
-        diary.take_back()
+        diary.take_back(diary.turns())
         stack.truncate(max(stack.size - 1, 1))
       }
       :start_over => {
-        diary.start_over()
+        diary.start_over(diary.turns())
         stack.truncate(1)
       }
       :turn_to(_) => diary.turn_to(day)
