@@ -84,15 +84,14 @@ pub fn turn_to(day: Day) {
 pub action start_over() {
   skip if running
 
-  (day, seen) = (@tonight.day, @turns)
+  seen = @turns
   is_sure = await dialog.confirm(
-    "Begin {day.title} night again?",
+    "Begin {@tonight.day.title} night again?",
     detail: "Tonight's choices will be gone. Your best ending is kept.",
     accept: "Begin again",
   )
 
-  // Another tab may have turned to a different night while the question was open.
-  if not is_sure or @tonight.day != day { return }
+  if not is_sure { return }
   let_go()
   write_in_diary(it => it.start_over(seen))
 }

@@ -167,3 +167,13 @@ test "no button in a tab that has fallen behind changes the choices that another
     set_up(tab, :crossing, :cost_on_show)
   }
 }
+
+test "Start over spares what another tab chooses while its question is open" {
+  (tab, other) = (open_tab("/"), open_tab("/"))
+  helpers.wait_hours(tab, 1)
+  tab.click("Start over")
+  other.click(each("Mon", "Tue"))
+  helpers.give_up(other, "Fizz", "red")
+  tab.click("Begin again")
+  expect choices_saved(tab) == ["Everyone waits", "Fizz gives up the red stripe"]
+}

@@ -89,6 +89,7 @@ pub fn Diary.take_back(edit self, seen: [Turn]) {
     identical(self, old self)
   }
 
+  if @turns() != seen { return }
   var choices = @choices_made()
   choices.pop()
   @choices[@day] = choices
@@ -97,7 +98,7 @@ pub fn Diary.take_back(edit self, seen: [Turn]) {
 pub fn Diary.start_over(edit self, seen: [Turn]) {
   claim if old @turns() == seen { @choices_on(@day).is_empty() } else { identical(self, old self) }
 
-  @choices[@day] = []
+  if @turns() == seen { @choices[@day] = [] }
 }
 
 pub fn Diary.turn_to(edit self, day: Day) { @day = day }
