@@ -68,6 +68,40 @@ test "with two hours left, the planner agrees with trying everything" {
   expect (Search(night).most_memories() else 0) == best
 }
 
+// Tries every way to spend the hours, and notes the most rows that each pairing can be made with.
+fn match_by_trying_everything(night: Night, edit most_rows: Map<Choice, Int>) {
+  for choice in hourly_choices(night) {
+    match_by_trying_everything(night.after([choice]) else continue, edit most_rows)
+  }
+
+  for choice in free_choices(night).filter(it => night.refusal(it) is none) {
+    if choice is :pair(mitten, _) | :knit_twin(mitten) {
+      most_rows[choice] = max(most_rows.get(choice) else 0, night.pattern(mitten).size)
+    }
+  }
+}
+
+test "with two hours left, the closest matches are just those that the rules allow" {
+  set_time_limit(120s)
+  var night = Night(each(Day.all)), dice = random.new(each(0..6))
+  while night.hours_left() > 2 {
+    choices = hourly_choices(night) + night.pairings()
+    _ = night.choose(choices[dice.below(choices.size)])
+  }
+
+  var most_rows = Map<Choice, Int>()
+  match_by_trying_everything(night, edit most_rows)
+  search = Search(night)
+  for i, mitten in Mitten.all {
+    for other in Mitten.all[i..] {
+      choice: Choice = if other == mitten { :knit_twin(mitten) } else { :pair(mitten, other) }
+      expect search.closest_match(mitten, other).map(it => it.0) == most_rows.get(choice)
+    }
+  }
+
+  _ = checked_plan(night)
+}
+
 // A way that's pruned by mistake seldom changes the best ending, so this looks for each one.
 fn expect_no_way_is_lost(options: [Rescue], search: Search) {
   for saved, ways in search.ways {

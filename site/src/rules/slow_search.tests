@@ -15,6 +15,7 @@ fn Hours.plus(self, other: Hours) -> Hours {
   Hours { hot: @hot + other.hot, cold: @cold + other.cold }
 }
 
+fn Hours.total(self) -> Int { @hot + @cold }
 fn Hours.fit_in(self, left: Hours) -> Bool { @hot <= left.hot and @cold <= left.cold }
 
 fn once_cool(night: Night) -> Night {
@@ -56,7 +57,13 @@ fn fates_of(start: Night, mitten: Mitten) -> Fates {
 pub data Way { pattern: List<Color>, hours: Hours }
 
 // The ways to save each two mittens. A mitten that's named twice is saved by the twin.
-pub type Search { night: Night, left: Hours, pub readonly ways: Map<(Mitten, Mitten), Set<Way>> }
+pub type Search {
+  night: Night,
+  left: Hours,
+  pub readonly ways: Map<(Mitten, Mitten), Set<Way>>,
+  // What each mitten could be worn down to, wherever that leaves it, with the quickest first.
+  remnants: Map<Mitten, List<Way>>,
+}
 
 pub fn Search.new(night: Night) -> Search {
   left = hours_left(night)
@@ -69,7 +76,17 @@ pub fn Search.new(night: Night) -> Search {
     }
   }
 
-  Search { night, left, ways }
+  remnants = Map.of(night.singles(), mitten => (mitten, remnants_in(fates[mitten])))
+  Search { night, left, ways, remnants }
+}
+
+fn remnants_in(fates: Fates) -> List<Way> {
+  var ways = Set<Way>()
+  for fate, times in fates {
+    for hours in times { ways.add(Way { pattern: fate.1, hours }) }
+  }
+
+  ways.keys().sorted_by(way => way.hours.total())
 }
 
 fn ways_to_knit(fates: Fates) -> Set<Way> {
@@ -97,8 +114,30 @@ fn ways_to_pair(first: Fates, second: Fates, left: Hours) -> Set<Way> {
 // The most rows that two mittens can match in, and the fewest hours that that takes.
 pub fn Search.closest_match(self, first: Mitten, second: Mitten) -> (Int, Int)? {
   (try @ways.get((first, second))).keys()
-    .map(way => (Int(way.pattern.size), way.hours.hot + way.hours.cold))
-    .max_by(it => (it.0, -it.1))
+    .sorted_by(way => (-way.pattern.size, way.hours.total()))
+    .first_where(way => first != second or @can_knit(way.pattern, [(first, way)], way.hours))
+    .map(way => (Int(way.pattern.size), way.hours.total()))
+}
+
+// Whether the floor can have a pattern's yarn in time. `worn` are those who have unravelled so far.
+fn Search.can_knit(self, pattern: [Color], worn: [(Mitten, Way)], spent: Hours) -> Bool {
+  floor = mittens.pattern_of(@night.wool.rows(:on_floor))
+  short = pattern.first_where(
+    color => floor.count(it => it == color) + worn.sum(it => @dropped(it.0, it.1, color))
+      < pattern.count(it => it == color)
+  ) else return true
+
+  @remnants.any(
+    (mitten, ways) => worn.all(it => it.0 != mitten) and ways.any(
+      way => spent.plus(way.hours).fit_in(@left)
+        and @dropped(mitten, way, short) > 0
+        and @can_knit(pattern, worn + [(mitten, way)], spent.plus(way.hours))
+    )
+  )
+}
+
+fn Search.dropped(self, mitten: Mitten, way: Way, color: Color) -> Int {
+  @night.pattern(mitten).count(it => it == color) - way.pattern.count(it => it == color)
 }
 
 // Some mittens have been saved. `yarn` is how many rows of each color aren't in a saved one.
