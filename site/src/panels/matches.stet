@@ -2,6 +2,7 @@
 import ../play
 import ../rules/mittens { Color, Mitten }
 import ../rules/planner { Rescue }
+import ../rules/twin_yarn
 import ./wording
 
 fn matches_for(mitten: Mitten) -> List<Rescue> {
@@ -9,7 +10,7 @@ fn matches_for(mitten: Mitten) -> List<Rescue> {
     Mitten.all.filter(other => other != mitten).map(other => some(other))
   partners.push(none)
   partners
-    .filter_map(partner => planner.closest_match(play.rescues, mitten, partner))
+    .filter_map(partner => planner.closest_match(play.tonight, play.rescues, mitten, partner))
     .sorted_by(rescue => (-rescue.pattern.size, rescue.route.hours()))
 }
 
@@ -38,17 +39,14 @@ pub view Matches(mitten: Mitten) {
       </li>
     }
   </ul>
-  if planner.closest_match(play.rescues, mitten, none) is some(rescue) {
+  if @found.first_where(it => it.partner is none) is some(rescue) {
     <Lacking pattern={rescue.pattern}/>
   }
 }
 
 view Lacking(pattern: List<Color>) {
-  live floor = play.tonight.wool.rows(:on_floor)
-  live lacking = Set.of(pattern).keys().filter_map(color => {
-    short = pattern.count(it => it == color) - @floor.count(row => row.color == color)
-    if short > 0 { some("{short} {color.name}") } else { none }
-  })
+  live rows = twin_yarn.lacking(play.tonight, pattern)
+  live lacking = Set.of(@rows).keys().map(color => "{@rows.count(it => it == color)} {color.name}")
 
   if not @lacking.is_empty() {
     <p id="lacking" class="muted">

@@ -3,6 +3,7 @@ import ./mittens { Color, Mitten, Row }
 import ./night { Choice, Night }
 import ./room
 import ./routes { Outcome, Route }
+import ./twin_yarn
 
 // A way to save two mittens as a pair, or one with the twin.
 pub data Rescue { mitten: Mitten, partner: Mitten?, pattern: List<Color>, route: Route }
@@ -20,7 +21,8 @@ pub fn Plan.next_choice(self) -> Choice {
 
 pub fn Rescue.saves(self, mitten: Mitten) -> Bool { @mitten == mitten or @partner == mitten }
 
-// Every rescue that there's still time for, if it had the rest of the night to itself.
+// Every rescue that there's still time for, if it had the rest of the night to itself. A twin's
+// yarn isn't counted yet, since in a whole plan it comes from the other rescues.
 pub fn rescues(night: Night) -> List<Rescue> {
   var found = List<Rescue>()
   if night.is_over { return found }
@@ -79,13 +81,16 @@ fn quickest(candidates: [Rescue]) -> List<Rescue> {
 }
 
 // The rescue of one mitten with another, or with the twin, that keeps the most rows.
-pub fn closest_match(options: [Rescue], mitten: Mitten, partner: Mitten?) -> Rescue? {
+pub fn closest_match(night: Night, options: [Rescue], mitten: Mitten, partner: Mitten?) -> Rescue? {
   options
     .filter(
       rescue => rescue.saves(mitten)
         and if partner is some(other) { rescue.saves(other) } else { rescue.partner is none }
     )
-    .max_by(rescue => (rescue.pattern.size, -rescue.route.hours()))
+    .sorted_by(rescue => (-rescue.pattern.size, rescue.route.hours()))
+    .first_where(
+      it => partner is not none or twin_yarn.can_be_had(night, mitten, it.pattern, it.route)
+    )
 }
 
 // Some rescues that fit into the night together.

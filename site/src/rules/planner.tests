@@ -124,7 +124,7 @@ fn checked_plan(night: Night) -> Plan? {
   expect_no_way_is_lost(options, search)
   for i, mitten in Mitten.all {
     for other in Mitten.all[i..] {
-      rescue = closest_match(options, mitten, if other == mitten { none } else { other })
+      rescue = closest_match(night, options, mitten, if other == mitten { none } else { other })
       expect rescue.map(it => (Int(it.pattern.size), it.route.hours()))
         == search.closest_match(mitten, other)
     }
@@ -171,11 +171,12 @@ test "at every hour of a reckless night, the planner agrees with the slow search
 }
 
 test "the closest match is the longest pattern that both can reach, in the fewest hours" {
-  options = rescues(Night(:monday))
-  rescue = closest_match(options, :fizz, :biscuit) else panic("they can't match")
+  night = Night(:monday)
+  options = rescues(night)
+  rescue = closest_match(night, options, :fizz, :biscuit) else panic("they can't match")
   expect rescue.pattern == [:yellow, :yellow, :red, :navy, :navy, :green]
   expect rescue.route.hours() == 2
-  expect closest_match(options, :gosling, none)?.pattern.size == 7
+  expect closest_match(night, options, :gosling, none)?.pattern.size == 7
 }
 
 test "following the suggestions ends as well as promised, even after a choice of one's own" {
