@@ -38,3 +38,9 @@ test "the rules can be read again, with tonight's hour for the radiator" {
   tab.click("Close")
   expect tab.count(role(:dialog)) == 0
 }
+
+test "the keyboard can find out what the number beside a night means" {
+  tab = open_tab("/")
+  tab.press("?")
+  expect tab.has_text(role(:dialog), "most memories kept with all seven saved")
+}
