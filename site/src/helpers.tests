@@ -24,6 +24,20 @@ pub fn resume(tab: BrowserTab, day: Day, choices: List<Choice>) {
   expect tab.count(css(".scene")) == choices.size + 1
 }
 
+// A selector of its own for each element inside `parent` that's of a `kind`, such as ":is(button)".
+pub fn selectors_in(tab: BrowserTab, parent: Str, kind: Str) -> List<Text> {
+  total = tab.count(css("{parent} {kind}"))
+  var found = List<Text>(), position = 0
+  while found.size < total {
+    position += 1
+    child = "{parent} > :nth-child({position})"
+    if tab.count(css(child + kind)) == 1 { found.push(child) }
+    found += selectors_in(tab, child, kind)
+  }
+
+  found
+}
+
 pub fn pick(tab: BrowserTab, name: Str) {
   if tab.texts(css("#in-hand h2")) != [name] { tab.click(css("#elevation-{name.lower_ascii()}")) }
 }

@@ -46,20 +46,11 @@ fn choices_saved(tab: BrowserTab) -> List<Text> {
   made
 }
 
-// A selector for each thing inside `parent` that can be pressed. The zoom buttons are left out,
-// since they're Stet's own and need Chromium.
-fn controls_in(tab: BrowserTab, parent: Str) -> List<Text> {
+// A selector for each thing that can be pressed. The zoom buttons are left out, since they're
+// Stet's own and need Chromium.
+fn controls_in(tab: BrowserTab) -> List<Text> {
   pressable = ":is(button:not([disabled], #stage *), [role=tab], .stray, .length)"
-  total = tab.count(css("{parent} {pressable}"))
-  var found = List<Text>(), position = 0
-  while found.size < total {
-    position += 1
-    child = "{parent} > :nth-child({position})"
-    if tab.count(css(child + pressable)) == 1 { found.push(child) }
-    found += controls_in(tab, child)
-  }
-
-  found
+  helpers.selectors_in(tab, "body", pressable)
 }
 
 // A real click in the model would need Chromium, which is much slower.
@@ -79,7 +70,7 @@ test "no button moves the night on, except the one that accepts the cost on show
   (before, screen, card) = (choices_saved(tab), tab.screen(), tab.texts(css("#reckoning h2")))
   expect card.size == if desk == :cost_on_show and stage != :morning { 1 } else { 0 }
 
-  controls = controls_in(tab, "body")
+  controls = controls_in(tab)
   expect controls.size > 20
   for control in controls {
     expected = if tab.count(css(control + ":is(#reckoning .primary)")) == 1 {
@@ -159,7 +150,7 @@ test "no button in a tab that has fallen behind changes the choices that another
   (elsewhere, choices) = (tab.stored(:local, "diary"), choices_saved(tab))
 
   set_up(tab, :crossing, :cost_on_show)
-  for control in controls_in(tab, "body") {
+  for control in controls_in(tab) {
     tab.store(:local, "diary", elsewhere, is_heard: false)
     press_control(tab, control)
     if tab.is_visible("Begin again") { tab.click("Begin again") }

@@ -44,3 +44,26 @@ test "the keyboard can find out what the number beside a night means" {
   tab.press("?")
   expect tab.has_text(role(:dialog), "most memories kept with all seven saved")
 }
+
+test "all through a night, whatever a tooltip says is in How to play too" {
+  set_time_limit(120s)
+  tab = open_tab("/")
+  tab.press("?")
+  help = tab.texts(role(:dialog)).join("").lower_ascii()
+  tab.click("Close")
+
+  // The zoom buttons are Stet's own.
+  tooltip = ":is([title]:not(#stage button), :has(> title))"
+  var tooltips = Set<Text>()
+  while tab.count(css("#morning")) == 0 {
+    for key in ["s", "tab", "enter"] {
+      tab.press(key)
+      for element in helpers.selectors_in(tab, "body", tooltip) {
+        tooltips.add(tab.attribute(css(element), "title") else tab.name_of(css(element)))
+      }
+    }
+  }
+
+  expect not tooltips.is_empty()
+  expect tooltips.keys().filter(words => not help.contains(words.lower_ascii())) == []
+}

@@ -128,11 +128,12 @@ fn Search.can_knit(self, pattern: [Color], worn: [(Mitten, Way)], spent: Hours) 
   ) else return true
 
   @remnants.any(
-    (mitten, ways) => worn.all(it => it.0 != mitten) and ways.any(
-      way => spent.plus(way.hours).fit_in(@left)
-        and @dropped(mitten, way, short) > 0
-        and @can_knit(pattern, worn + [(mitten, way)], spent.plus(way.hours))
-    )
+    (mitten, ways) => worn.all(it => it.0 != mitten)
+      and ways.any(
+        way => spent.plus(way.hours).fit_in(@left)
+          and @dropped(mitten, way, short) > 0
+          and @can_knit(pattern, worn + [(mitten, way)], spent.plus(way.hours))
+      )
   )
 }
 
