@@ -44,7 +44,12 @@ pub view Help() {
   if @shows_help {
     <dialog.Dialog class="help" aria-label="How to play" on.close={@shows_help = false}>
       <div class="halves" tabindex="-1" autofocus>
-        <Notes day={play.tonight.day}/>
+        <div class="leaf">
+          <Notes day={play.tonight.day}/>
+          <p>
+            "A number beside a night is your best ending: the most memories kept with all seven saved."
+          </p>
+        </div>
         <shortcuts.Sheet commands={commands}/>
       </div>
       <footer><button on.click={@shows_help = false}>"Close"</button></footer>
