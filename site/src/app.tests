@@ -155,3 +155,11 @@ test "pressing things at random breaks nothing" {
   tab = open_tab("/")
   tab.run_random_steps(80)
 }
+
+test "the elevations' captions don't run together on a small laptop" {
+  set_time_limit(120s)
+  tab = open_tab("/")
+  tab.resize(1100, 700)
+  cashmere = tab.bounding_box(css("#elevation-cashmere .whereabouts"))
+  expect not cashmere.overlaps(tab.bounding_box(css("#elevation-darn .whereabouts")))
+}
