@@ -1,5 +1,6 @@
 import test_tabs { css, open_tab, role }
 import ./helpers { cross, elevation, give_up, pick, wait_hours }
+import ./rules/solutions { solution }
 
 with test_tabs
 
@@ -162,4 +163,25 @@ test "the elevations' captions don't run together on a small laptop" {
   tab.resize(1100, 700)
   cashmere = tab.bounding_box(css("#elevation-cashmere .whereabouts"))
   expect not cashmere.overlaps(tab.bounding_box(css("#elevation-darn .whereabouts")))
+}
+
+test "at any width, nothing spills out of its panel, its button or its elevation" {
+  set_time_limit(300s)
+  tab = open_tab("/")
+
+  // These are dusk with a mitten in hand, a cost on show, and the morning.
+  (count, key) = each((0, "d"), (10, "s"), (15, "escape"))
+  helpers.resume(tab, :monday, (solution(:monday) + [:end_night])[..count])
+  tab.press(key)
+
+  // Each layout is at its tightest just after it takes over from the one before.
+  var spills = List<Text>()
+  for width in [661, 1081] + List.filled_by(21, i => 320 + 60 * i) {
+    tab.resize(width, 700)
+    for part in ["html", "header", "section", ".papers", ".leaf", "button", ".elevation"] {
+      if tab.overflows_horizontally(css(part)) { spills.push("{part} at {width}") }
+    }
+  }
+
+  expect spills == []
 }
