@@ -15,16 +15,18 @@ header {
 }
 
 .elevation {
+  container-type: inline-size;
   display: flex;
   flex-direction: column;
   align-items: center;
   justify-content: start;
   gap: 0;
-  padding: 0.4rem 0.2rem;
+  padding: 0.4rem 0;
   border: 1px solid transparent;
   line-height: 1.3;
   text-align: center;
-  white-space: nowrap;
+  white-space: normal;
+  overflow-wrap: anywhere;
 }
 
 .elevation[aria-pressed="true"] {
@@ -34,13 +36,18 @@ header {
 
 b {
   margin-top: 0.3rem;
-  font: 700 1rem var(--font-heading);
+  font: 700 min(1rem, 20cqi) var(--font-heading);
 }
 
 small {
   font-size: 0.7rem;
   font-weight: 400;
   color: var(--pencil);
+}
+
+/* There's always room for a caption that wraps, so the model doesn't jump when a mitten moves. */
+@container (max-width: 5rem) {
+  small { min-height: 2lh; padding-inline: 0.2rem }
 }
 
 @media (max-width: 660px) {
