@@ -1,5 +1,6 @@
 // Seven odd mittens have one night to become pairs. README.md says how the code is laid out.
 import widgets/dialog
+import widgets/shortcuts
 import widgets/tabs
 import ./drawing/model { Model }
 import ./panels/desk { Desk }
@@ -15,7 +16,8 @@ import ./rules/diary { Diary }
 claim never uses Diary.choose except [Reckoning]
 claim never uses Diary.choose except [reckoning.AcceptButton]
 
-// Nor can one go around the diary, by writing a save of its own.
+// Nor can one press that button for the player, or go around the diary with a save of its own.
+claim never uses Window.click_match except [shortcuts.Sheet]
 claim never uses Storage.set except [play.write_in_diary]
 
 view Page() {

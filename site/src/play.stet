@@ -3,7 +3,7 @@ import storage
 import widgets/dialog
 import ./rules/diary { Diary }
 import ./rules/mittens { Mitten, Row }
-import ./rules/night { Choice }
+import ./rules/night { Choice, Night }
 import ./rules/planner
 import ./rules/week { Day }
 
@@ -61,10 +61,9 @@ pub fn let_go() {
   @selected = none
 }
 
-// Only the button on the cost's card may call this, as app.stet claims.
-pub fn confirm() {
-  choice = @proposal else return
-  seen = @tonight
+// Only the button on the cost's card may call this, as app.stet claims. It passes what the
+// card was drawn from, which `proposal` and `tonight` may no longer be.
+pub fn confirm(choice: Choice, seen: Night) {
   write_in_diary(it => it.choose(choice, seen))
   if choice.payer() is none { let_go() } else { withdraw() }
 }

@@ -12,7 +12,7 @@ pub view Desk() {
   <section id="desk" aria-label="Choices" tabindex="-1">
     <div class="papers">
       if play.proposal is some(choice) {
-        <Reckoning key={wording.describe(choice)} choice={choice}/>
+        <Reckoning key={wording.describe(choice)} choice={choice} night={play.tonight}/>
       } else if play.tonight.is_over and play.selected is none {
         <Morning night={play.tonight}/>
       } else {

@@ -7,19 +7,19 @@ import ../story/memories
 import ./wording
 
 // With the panels stacked, the model may have been scrolled out of sight.
-fn accept() {
-  play.confirm()
+fn accept(choice: Choice, night: Night) {
+  play.confirm(choice, night)
   Window.scroll_into_view("stage")
 }
 
-pub view Reckoning(choice: Choice) {
-  live cost = play.tonight.cost(choice)
-  live after = play.tonight.after([choice])
+pub view Reckoning(choice: Choice, night: Night) {
+  live cost = night.cost(choice)
+  live after = night.after([choice])
 
   <div id="reckoning" class="leaf" role="group" aria-label="The cost" tabindex="-1" autofocus>
     <h2 class="headline">{wording.describe(choice)}</h2>
     <h3 id="price">{wording.price(@cost)}</h3>
-    <Caveat choice={choice} cost={@cost}/>
+    <Caveat choice={choice} night={night} cost={@cost}/>
     if not @cost.rows.is_empty() {
       <ul aria-label="What would be forgotten">
         for row in @cost.rows {
@@ -29,20 +29,20 @@ pub view Reckoning(choice: Choice) {
     }
     if @after is some(after) { <Outlook night={after} cost={@cost}/> }
     <div class="answers">
-      <AcceptButton choice={choice}/>
+      <AcceptButton choice={choice} night={night}/>
       <button on.click={play.withdraw()}>"Not yet"</button>
     </div>
   </div>
 }
 
-view AcceptButton(choice: Choice) {
-  <button class="primary" on.click={accept()}>{wording.confirmation(choice)}</button>
+view AcceptButton(choice: Choice, night: Night) {
+  <button class="primary" on.click={accept(choice, night)}>{wording.confirmation(choice)}</button>
 }
 
-view Caveat(choice: Choice, cost: Cost) {
+view Caveat(choice: Choice, night: Night, cost: Cost) {
   match choice {
-    :cross(mitten, to) if play.tonight.would_scorch(mitten, to) => <p id="caveat">
-      "The radiator is hot until {week.clock_time(play.tonight.day.cools_at)}, and will scorch off the fingertip too."
+    :cross(mitten, to) if night.would_scorch(mitten, to) => <p id="caveat">
+      "The radiator is hot until {week.clock_time(night.day.cools_at)}, and will scorch off the fingertip too."
     </p>
     :pair(_, _) => <p id="caveat">
       "They'll both be kept, and neither will move or unravel again."
