@@ -46,6 +46,12 @@ pub data Turn { before: Night, choice: Choice, after: Night }
 pub fn Diary.turns(self) -> List<Turn> {
   claim begins_with(@choices_on(@day), result.map(turn => turn.choice))
 
+  // Each turn is played by the rules, from where the one before left off.
+  claim every i in 0..result.size {
+    result[i].before.after([result[i].choice]) == result[i].after
+      and result[i].before == if i == 0 { Night(@day) } else { result[i - 1].after }
+  }
+
   var night = Night(@day), turns = List<Turn>()
   for choice in @choices_on(@day) {
     after = night.after([choice]) else break

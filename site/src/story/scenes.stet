@@ -18,6 +18,12 @@ pub fn conversation(turns: [Turn], wool: Wool) -> List<Scene> {
     }
   }
 
+  // Nor does it keep that rule by silence: whatever was said, and isn't forgotten, is still there.
+  claim result.size == turns.size + 1
+  claim every i in 0..result.size {
+    every line in as_spoken(turns)[i].lines { line.is_forgotten(wool) or result[i].lines.has(line) }
+  }
+
   // No scene fetches a memory's words, to put in a line that isn't marked with it.
   claim never uses memories.telling
   claim never uses memories.reply except [lines.turn_to_speak]
