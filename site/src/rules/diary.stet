@@ -1,5 +1,5 @@
-// What the browser keeps. That's only the choices, and each night is played again from them, so a
-// save that's been damaged or edited can't break a rule.
+// What the browser keeps. Each night is played again from its choices, so a save that's been
+// damaged or edited can't break a rule. The best endings are taken on trust.
 import json { Json }
 import ./night { Choice, Night }
 import ./week { Day }
