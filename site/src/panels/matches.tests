@@ -30,3 +30,53 @@ test "a twin isn't promised when there's no time to drop its yarn" {
   expect tab.texts(css("#matches li")) == [] and tab.count(css("#lacking")) == 0
   expect tab.is_visible("Nobody, in the time that's left.")
 }
+
+test "a match's hours count the wait for the radiator, and say how long that is" {
+  (waits, eider) = each(
+    (0, "Eider 6 rows, in 7 h, of which 4 are waiting"),
+    (2, "Eider 6 rows, in 5 h, of which 2 are waiting"),
+    (3, "Eider 6 rows, in 4 h, of which 1 is waiting"),
+    (6, "Eider 6 rows, in 3 h"),
+  )
+  tab = open_tab("/")
+  helpers.resume(tab, :monday, List.filled(waits, :wait))
+  pick(tab, "Biscuit")
+  expect tab.texts(css("#matches li"))[..3] == ["Fizz 6 rows, in 2 h", "Darn 6 rows, in 3 h", eider]
+}
+
+test "the list has the most rows first, and then the fewest hours on the clock" {
+  tab = open_tab("/")
+  tab.click("Fri")
+  pick(tab, "Eider")
+  expect tab.texts(css("#matches li")) == [
+    "Fizz 5 rows, in 4 h",
+    "A twin 5 rows, in 5 h",
+    "Biscuit 5 rows, in 10 h, of which 5 are waiting",
+    "Gosling 5 rows, in 11 h, of which 6 are waiting",
+    "Admiral 4 rows, in 6 h",
+    "Cashmere 3 rows, in 6 h",
+    "Darn 3 rows, in 7 h",
+  ]
+}
+
+test "a twin's hours count those in which others drop its yarn" {
+  tab = open_tab("/")
+  pick(tab, "Gosling")
+  expect tab.texts(css("#matches li")).first() == "A twin 7 rows, in 4 h"
+  cross(tab, "Gosling", "basket")
+  cross(tab, "Admiral", "basket")
+  cross(tab, "Admiral", "trunk")
+  helpers.give_up(tab, "Biscuit", "sky")
+  pick(tab, "Gosling")
+  expect tab.texts(css("#matches li")).first() == "A twin 7 rows, ready now"
+  tab.click("Gosling knits a twin")
+  tab.click("Knit")
+  expect helpers.elevation(tab, "twin") == "SSPYYRN"
+}
+
+test "a pair that can be made at once is ready now" {
+  tab = open_tab("/")
+  cross(tab, "Fizz", "sill")
+  helpers.give_up(tab, "Biscuit", "sky")
+  expect tab.texts(css("#matches li")).first() == "Fizz 6 rows, ready now"
+}
