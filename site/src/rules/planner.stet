@@ -82,6 +82,17 @@ fn quickest(candidates: [Rescue]) -> List<Rescue> {
 
 // The rescue of one mitten with another, or with the twin, that keeps the most rows.
 pub fn closest_match(night: Night, options: [Rescue], mitten: Mitten, partner: Mitten?) -> Rescue? {
+  // A match can be made with the pattern and in the hours that it gives.
+  claim if result is some(rescue) {
+    night.after(rescue.route.choices(night)) is some(later)
+      and later.hour == night.hour + rescue.route.hours()
+      and later.pattern(mitten) == rescue.pattern
+      and match partner {
+        some(other) => later.refusal(:pair(mitten, other)) is none
+        none => later.refusal(:knit_twin(mitten)) is none
+      }
+  }
+
   options
     .filter(
       rescue => rescue.saves(mitten)

@@ -1,5 +1,5 @@
 import random
-import ./slow_search { Search }
+import ./slow_search { Search, Time }
 import ./solutions
 import ./week { Day }
 
@@ -68,17 +68,47 @@ test "with two hours left, the planner agrees with trying everything" {
   expect (Search(night).most_memories() else 0) == best
 }
 
-// Tries every way to spend the hours, and notes the most rows that each pairing can be made with.
-fn match_by_trying_everything(night: Night, edit most_rows: Map<Choice, Int>) {
-  for choice in hourly_choices(night) {
-    match_by_trying_everything(night.after([choice]) else continue, edit most_rows)
-  }
-
+// Tries every way to spend the hours up to `until`. For each pairing and number of rows that the
+// rules accept on the way, it notes the least time that that took.
+fn match_by_trying_everything(
+  night: Night,
+  until: Int,
+  spent: Time,
+  edit least: Map<(Choice, Int), Time>,
+) {
   for choice in free_choices(night).filter(it => night.refusal(it) is none) {
     if choice is :pair(mitten, _) | :knit_twin(mitten) {
-      most_rows[choice] = max(most_rows.get(choice) else 0, night.pattern(mitten).size)
+      edit known = least.get_or_insert((choice, Int(night.pattern(mitten).size)), spent)
+      if spent < known { known = spent }
     }
   }
+
+  if night.hour == until { return }
+  for choice in hourly_choices(night) {
+    longer = (spent.0 + 1, spent.1 + if choice == :wait { 0 } else { 1 })
+    match_by_trying_everything(night.after([choice]) else continue, until, longer, edit least)
+  }
+}
+
+// A closest match that takes longer than two hours must have more rows than any that's found here.
+fn expect_no_closer_match_in_two_hours(night: Night) {
+  var least = Map<(Choice, Int), Time>()
+  match_by_trying_everything(night, night.hour + 2, (0, 0), edit least)
+  search = Search(night)
+  for i, mitten in Mitten.all {
+    for other in Mitten.all[i..] {
+      choice: Choice = if other == mitten { :knit_twin(mitten) } else { :pair(mitten, other) }
+      most_rows = least.keys().filter(it => it.0 == choice).map(it => it.1).max()
+      closest = search.closest_match(mitten, other)
+      if closest is some((rows, (hours, _))) and 2 < hours <= night.hours_left() {
+        expect rows > (most_rows else 0)
+      } else {
+        expect closest == most_rows.map(it => (it, least[(choice, it)]))
+      }
+    }
+  }
+
+  _ = checked_plan(night)
 }
 
 test "with two hours left, the closest matches are just those that the rules allow" {
@@ -89,17 +119,15 @@ test "with two hours left, the closest matches are just those that the rules all
     _ = night.choose(choices[dice.below(choices.size)])
   }
 
-  var most_rows = Map<Choice, Int>()
-  match_by_trying_everything(night, edit most_rows)
-  search = Search(night)
-  for i, mitten in Mitten.all {
-    for other in Mitten.all[i..] {
-      choice: Choice = if other == mitten { :knit_twin(mitten) } else { :pair(mitten, other) }
-      expect search.closest_match(mitten, other).map(it => it.0) == most_rows.get(choice)
-    }
-  }
+  expect_no_closer_match_in_two_hours(night)
+}
 
-  _ = checked_plan(night)
+// Eider is one cold crossing from Biscuit, and Monday's radiator cools at hour 6.
+test "as the radiator cools, a match comes just as soon as the rules allow" {
+  set_time_limit(120s)
+  stripes: List<Choice> = [:give_up(:biscuit, :yellow), :give_up(:eider, :pink)]
+  night = Night(:monday).after(stripes + List.filled(each(2, 3, 4), Choice.wait))
+  expect_no_closer_match_in_two_hours(night else panic("it was refused"))
 }
 
 // A way that's pruned by mistake seldom changes the best ending, so this looks for each one.
@@ -125,7 +153,7 @@ fn checked_plan(night: Night) -> Plan? {
   for i, mitten in Mitten.all {
     for other in Mitten.all[i..] {
       rescue = closest_match(night, options, mitten, if other == mitten { none } else { other })
-      expect rescue.map(it => (Int(it.pattern.size), it.route.hours()))
+      expect rescue.map(it => (Int(it.pattern.size), (it.route.hours(), it.route.hours())))
         == search.closest_match(mitten, other)
     }
   }

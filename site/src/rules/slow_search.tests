@@ -63,6 +63,8 @@ pub type Search {
   pub readonly ways: Map<(Mitten, Mitten), Set<Way>>,
   // What each mitten could be worn down to, wherever that leaves it, with the quickest first.
   remnants: Map<Mitten, List<Way>>,
+  floor: List<Color>,
+  patterns: List<List<Color>>,
 }
 
 pub fn Search.new(night: Night) -> Search {
@@ -77,7 +79,8 @@ pub fn Search.new(night: Night) -> Search {
   }
 
   remnants = Map.of(night.singles(), mitten => (mitten, remnants_in(fates[mitten])))
-  Search { night, left, ways, remnants }
+  floor = mittens.pattern_of(night.wool.rows(:on_floor))
+  Search { night, left, ways, remnants, floor, patterns: Mitten.all.map(it => night.pattern(it)) }
 }
 
 fn remnants_in(fates: Fates) -> List<Way> {
@@ -111,34 +114,59 @@ fn ways_to_pair(first: Fates, second: Fates, left: Hours) -> Set<Way> {
   ways
 }
 
-// The most rows that two mittens can match in, and the fewest hours that that takes.
-pub fn Search.closest_match(self, first: Mitten, second: Mitten) -> (Int, Int)? {
-  (try @ways.get((first, second))).keys()
-    .sorted_by(way => (-way.pattern.size, way.hours.total()))
-    .first_where(way => first != second or @can_knit(way.pattern, [(first, way)], way.hours))
-    .map(way => (Int(way.pattern.size), way.hours.total()))
+// The hours that pass on the clock, and then those of them that are spent unravelling.
+pub type Time = (Int, Int)
+
+// No cold hour comes until all the hot ones have gone by.
+fn Search.time_for(self, spent: Hours) -> Time {
+  (if spent.cold == 0 { spent.hot } else { @left.hot + spent.cold }, spent.total())
 }
 
-// Whether the floor can have a pattern's yarn in time. `worn` are those who have unravelled so far.
-fn Search.can_knit(self, pattern: [Color], worn: [(Mitten, Way)], spent: Hours) -> Bool {
-  floor = mittens.pattern_of(@night.wool.rows(:on_floor))
-  short = pattern.first_where(
-    color => floor.count(it => it == color) + worn.sum(it => @dropped(it.0, it.1, color))
-      < pattern.count(it => it == color)
-  ) else return true
+// The most rows that two mittens can match in, and the least time that that takes.
+pub fn Search.closest_match(self, first: Mitten, second: Mitten) -> (Int, Time)? {
+  ways = (try @ways.get((first, second))).keys().sorted_by(way => @time_for(way.hours))
+  for rows in reverse 0..=mittens.rows_each {
+    var least: Time? = none
+    for way in ways.filter(it => it.pattern.size == rows) {
+      yarn: List<Color> = if first == second { way.pattern } else { [] }
+      @drop_yarn(yarn, [(first, way)], way.hours, edit least)
+    }
 
-  @remnants.any(
-    (mitten, ways) => worn.all(it => it.0 != mitten)
-      and ways.any(
-        way => spent.plus(way.hours).fit_in(@left)
-          and @dropped(mitten, way, short) > 0
-          and @can_knit(pattern, worn + [(mitten, way)], spent.plus(way.hours))
-      )
-  )
+    if least is some(time) { return (rows, time) }
+  }
+
+  none
+}
+
+// Lowers `least` to the time in which the floor can have this yarn. `worn` are those who have
+// unravelled so far.
+fn Search.drop_yarn(self, yarn: [Color], worn: [(Mitten, Way)], spent: Hours, edit least: Time?) {
+  if not @could_beat(spent, least) { return }
+  short = yarn.first_where(
+    color => @floor.count(it => it == color) + worn.sum(it => @dropped(it.0, it.1, color))
+      < yarn.count(it => it == color)
+  ) else {
+    least = @time_for(spent)
+    return
+  }
+
+  for mitten, ways in @remnants {
+    if worn.any(it => it.0 == mitten) { continue }
+    for way in ways {
+      total = spent.plus(way.hours)
+      if @could_beat(total, least) and @dropped(mitten, way, short) > 0 {
+        @drop_yarn(yarn, worn + [(mitten, way)], total, edit least)
+      }
+    }
+  }
+}
+
+fn Search.could_beat(self, spent: Hours, least: Time?) -> Bool {
+  spent.fit_in(@left) and if least is some(time) { @time_for(spent) < time } else { true }
 }
 
 fn Search.dropped(self, mitten: Mitten, way: Way, color: Color) -> Int {
-  @night.pattern(mitten).count(it => it == color) - way.pattern.count(it => it == color)
+  @patterns[Int(mitten)].count(it => it == color) - way.pattern.count(it => it == color)
 }
 
 // Some mittens have been saved. `yarn` is how many rows of each color aren't in a saved one.
