@@ -6,7 +6,7 @@ ul {
 
 li {
   display: grid;
-  grid-template-columns: 5rem 1fr auto;
+  grid-template-columns: 5rem minmax(0, 1fr) auto;
   align-items: center;
   margin: 0;
   font: 1rem/1.35 var(--font-heading);
@@ -16,6 +16,7 @@ li {
 .swatch {
   display: flex;
   gap: 1px;
+  padding-right: 0.4rem;
 }
 
 i {
@@ -29,4 +30,10 @@ i:first-child { border-radius: 1rem 0 0 1rem }
 small {
   font: 0.7rem var(--font-drafting);
   color: var(--pencil);
+}
+
+.waiting {
+  grid-column: 1 / -1;
+  margin-bottom: 0.25rem;
+  text-align: right;
 }

@@ -11,7 +11,7 @@ fn matches_for(mitten: Mitten) -> List<Rescue> {
   partners.push(none)
   partners
     .filter_map(partner => planner.closest_match(play.tonight, play.rescues, mitten, partner))
-    .sorted_by(rescue => (-rescue.pattern.size, rescue.route.hours()))
+    .sorted_by(rescue => (-rescue.pattern.size, rescue.route.hours_on_clock(play.tonight)))
 }
 
 fn partner_name(rescue: Rescue, mitten: Mitten) -> Text {
@@ -35,12 +35,26 @@ pub view Matches(mitten: Mitten) {
         >
           for i, color in rescue.pattern key i { <i class="wool-{color.name}"></i> }
         </span>
-        <small>"{rescue.pattern.size} rows, in {rescue.route.hours()} h"</small>
+        <Figures rescue={rescue}/>
       </li>
     }
   </ul>
   if @found.first_where(it => it.partner is none) is some(rescue) {
     <Lacking pattern={rescue.pattern}/>
+  }
+}
+
+view Figures(rescue: Rescue) {
+  live hours = rescue.route.hours_on_clock(play.tonight)
+  live waiting = rescue.route.hours_waiting(play.tonight)
+
+  <small>
+    "{rescue.pattern.size} rows, "
+    if @hours == 0 { "ready now" } else { "in {@hours} h" }
+    if @waiting > 0 { ", " }
+  </small>
+  if @waiting > 0 {
+    <small class="waiting">"of which {@waiting.with_noun("is", "are")} waiting"</small>
   }
 }
 

@@ -80,12 +80,34 @@ fn quickest(candidates: [Rescue]) -> List<Rescue> {
   kept
 }
 
-// The rescue of one mitten with another, or with the twin, that keeps the most rows.
+// The closest has the most rows, then the fewest hours on the clock, then the least unravelling.
+fn Rescue.distance(self, night: Night) -> (Int, Int, Int) {
+  (-@pattern.size, @route.hours_on_clock(night), @route.hours())
+}
+
+// `candidates` are in order, with the closest first. Dropping its yarn never brings one closer.
+fn closest_twin(night: Night, knitter: Mitten, candidates: [Rescue]) -> Rescue? {
+  if candidates.is_empty() { return none }
+  donors = night.singles().filter(it => it != knitter).map(it => twin_yarn.drops(night, it))
+  var found = List<Rescue>()
+  for rescue in candidates {
+    if found.any(it => it.distance(night) <= rescue.distance(night)) { break }
+    for route in twin_yarn.supplied(night, knitter, rescue.pattern, rescue.route, donors) {
+      found.push(Rescue { ..rescue, route })
+    }
+  }
+
+  found.min_by(it => it.distance(night))
+}
+
+// The closest rescue of one mitten with another, or with the twin. A twin's route has the steps in
+// which others drop its yarn.
 pub fn closest_match(night: Night, options: [Rescue], mitten: Mitten, partner: Mitten?) -> Rescue? {
-  // A match can be made with the pattern and in the hours that it gives.
+  // A match can be made with the pattern and in the hours that it gives. The search isn't proved,
+  // so this holds because each match is played through before it's given out.
   claim if result is some(rescue) {
     night.after(rescue.route.choices(night)) is some(later)
-      and later.hour == night.hour + rescue.route.hours()
+      and later.hour == night.hour + rescue.route.hours_on_clock(night)
       and later.pattern(mitten) == rescue.pattern
       and match partner {
         some(other) => later.refusal(:pair(mitten, other)) is none
@@ -93,15 +115,25 @@ pub fn closest_match(night: Night, options: [Rescue], mitten: Mitten, partner: M
       }
   }
 
-  options
+  candidates = options
     .filter(
-      rescue => rescue.saves(mitten)
-        and if partner is some(other) { rescue.saves(other) } else { rescue.partner is none }
+      it => it.saves(mitten)
+        and if partner is some(other) { it.saves(other) } else { it.partner is none }
     )
-    .sorted_by(rescue => (-rescue.pattern.size, rescue.route.hours()))
-    .first_where(
-      it => partner is not none or twin_yarn.can_be_had(night, mitten, it.pattern, it.route)
-    )
+    .sorted_by(it => it.distance(night))
+  rescue: Rescue = if partner is none {
+    try closest_twin(night, mitten, candidates)
+  } else {
+    try candidates.first()
+  }
+
+  pairing: Choice = if partner is some(other) { :pair(mitten, other) } else { :knit_twin(mitten) }
+  later = night.after(rescue.route.choices(night)) else panic("the rules refused the match")
+  is_as_promised = later.hour == night.hour + rescue.route.hours_on_clock(night)
+    and later.pattern(mitten) == rescue.pattern
+    and later.refusal(pairing) is none
+  if not is_as_promised { panic("the match doesn't end as it promised") }
+  rescue
 }
 
 // Some rescues that fit into the night together.

@@ -153,8 +153,9 @@ fn checked_plan(night: Night) -> Plan? {
   for i, mitten in Mitten.all {
     for other in Mitten.all[i..] {
       rescue = closest_match(night, options, mitten, if other == mitten { none } else { other })
-      expect rescue.map(it => (Int(it.pattern.size), (it.route.hours(), it.route.hours())))
-        == search.closest_match(mitten, other)
+      expect rescue.map(
+        it => (Int(it.pattern.size), (it.route.hours_on_clock(night), it.route.hours()))
+      ) == search.closest_match(mitten, other)
     }
   }
 

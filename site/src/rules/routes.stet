@@ -11,6 +11,7 @@ pub data Route {
   once_cold: List<Choice> = [],
 }
 
+// The hours that are spent unravelling.
 pub fn Route.hours(self) -> Int { @while_hot.size + @any_time.size + @once_cold.size }
 
 // Mittens never get in each other's way, so their routes can be joined part by part.
@@ -36,12 +37,17 @@ pub fn Route.fits(self, night: Night) -> Bool {
     and @once_cold.size <= night.hours_left() - hot_hours_left(night)
 }
 
+// The hours in which there's nothing to do but let the radiator cool.
+pub fn Route.hours_waiting(self, night: Night) -> Int {
+  if @once_cold.is_empty() { return 0 }
+  max(hot_hours_left(night) - @while_hot.size - @any_time.size, 0)
+}
+
+pub fn Route.hours_on_clock(self, night: Night) -> Int { @hours() + @hours_waiting(night) }
+
 // The steps in order, with any waiting that the radiator calls for.
 pub fn Route.choices(self, night: Night) -> List<Choice> {
-  var steps = @while_hot + @any_time
-  while not @once_cold.is_empty() and steps.size < hot_hours_left(night) { steps.push(:wait) }
-
-  steps + @once_cold
+  @while_hot + @any_time + List.filled(@hours_waiting(night), Choice.wait) + @once_cold
 }
 
 type Timing = while_hot | any_time | once_cold

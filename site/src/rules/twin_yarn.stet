@@ -1,4 +1,4 @@
-// What the floor lacks for a twin, and whether it can still be dropped there.
+// What the floor lacks for a twin, and how it can still be dropped there.
 import ./mittens { Color, Mitten, pattern_of }
 import ./night { Night }
 import ./routes { Route }
@@ -17,33 +17,53 @@ pub fn lacking(night: Night, pattern: [Color]) -> List<Color> {
   without(pattern, pattern_of(night.wool.rows(:on_floor)))
 }
 
-// What might still be lacking, with the quickest routes to that.
-type Shortfalls = Map<List<Color>, List<Route>>
+// Some lots of yarn, each with the quickest routes that lead to it.
+pub type Lots = Map<List<Color>, List<Route>>
 
-// `route` brings the knitter to the basket with this pattern. The other singles have to drop
-// whatever it doesn't, in the hours that it leaves them.
-pub fn can_be_had(night: Night, knitter: Mitten, pattern: [Color], route: Route) -> Bool {
-  var shortfalls: Shortfalls = Map()
-  shortfalls[without(lacking(night, pattern), without(night.pattern(knitter), pattern))] = [route]
-  for donor in night.singles().filter(other => other != knitter) {
-    if shortfalls.has([]) { break }
-    add_help(edit shortfalls, night, donor)
-  }
-
-  shortfalls.has([])
+fn add_route(edit lots: Lots, yarn: List<Color>, route: Route) {
+  edit known = lots.get_or_insert(yarn, [])
+  if known.any(other => other.is_as_quick_as(route)) { return }
+  known.retain(other => not route.is_as_quick_as(other))
+  known.push(route)
 }
 
-fn add_help(edit shortfalls: Shortfalls, night: Night, donor: Mitten) {
-  unhelped = copy shortfalls
+// Everything that one mitten could drop, wherever that leaves it.
+pub fn drops(night: Night, donor: Mitten) -> Lots {
+  pattern = night.pattern(donor)
+  var found: Lots = Map()
   for outcome, ways in routes.outcomes(night, donor) {
-    dropped = without(night.pattern(donor), outcome.pattern)
+    for way in ways {
+      add_route(edit found, without(pattern, outcome.pattern), way)
+    }
+  }
+
+  found
+}
+
+// `route` brings the knitter to the basket with this pattern, and `donors` has the other singles'
+// `drops`. This gives the quickest routes that also put the rest of the yarn on the floor in time.
+pub fn supplied(
+  night: Night,
+  knitter: Mitten,
+  pattern: [Color],
+  route: Route,
+  donors: [Lots],
+) -> List<Route> {
+  var shortfalls: Lots = Map()
+  shortfalls[without(lacking(night, pattern), without(night.pattern(knitter), pattern))] = [route]
+  for donor in donors { add_help(edit shortfalls, night, donor) }
+
+  shortfalls.get([]) else []
+}
+
+fn add_help(edit shortfalls: Lots, night: Night, donor: Lots) {
+  unhelped = copy shortfalls
+  for dropped, ways in donor {
     for shortfall, so_far in unhelped {
       rest = without(shortfall, dropped)
       if rest == shortfall { continue }
       for route in so_far.flat_map(it => ways.map(way => it.joined(way))) {
-        if not route.fits(night) { continue }
-        edit known = shortfalls.get_or_insert(rest, [])
-        if not known.any(other => other.is_as_quick_as(route)) { known.push(route) }
+        if route.fits(night) { add_route(edit shortfalls, rest, route) }
       }
     }
   }
