@@ -151,6 +151,26 @@ test "a save that can't be read starts a fresh night" {
   expect elevation(tab, "darn") == "PYYSSRGG"
 }
 
+test "a save that's been cut short is announced, until a new game is saved" {
+  tab = open_tab("/")
+  expect tab.texts(role(:alert)) == []
+  tab.click("Tue")
+  wait_hours(tab, 2)
+  tab.reload()
+  expect tab.texts(role(:alert)) == []
+
+  save = tab.stored(:local, "diary") else panic("no save")
+  tab.store(:local, "diary", save.first_bytes(save.size - 3), is_heard: false)
+  tab.reload()
+  expect tab.has_text(css(".caption"), "Monday night") and tab.texts(css("#clock")) == ["7 pm"]
+  expect tab.texts(role(:alert)) == [helpers.lost_save_notice]
+
+  wait_hours(tab, 1)
+  expect tab.texts(role(:alert)) == []
+  tab.reload()
+  expect tab.texts(role(:alert)) == [] and tab.texts(css("#clock")) == ["8 pm"]
+}
+
 test "pressing things at random breaks nothing" {
   set_time_limit(180s)
   tab = open_tab("/")

@@ -4,6 +4,7 @@ import ./rules/night { Choice }
 import ./rules/week { Day }
 
 pub const colors = ["red", "yellow", "green", "navy", "pink", "sky"]
+pub const lost_save_notice = "Your saved game couldn't be read, so the week starts afresh."
 
 // The initials beside an elevation, after checking them against its wool and its measurement.
 pub fn elevation(tab: BrowserTab, name: Str) -> Text {
