@@ -1,8 +1,8 @@
 // app.stet claims that only one button makes a choice. These press everything to see that it's so,
 // and that the choice is the one on the card. They find the buttons, so a new one is pressed too.
 import json
-import test_tabs { BrowserTab, css, open_tab, wait }
-import ./helpers { resume }
+import test_tabs { BrowserTab, css, open_blank_tab, open_tab, role, wait }
+import ./helpers { lost_save_notice, resume }
 import ./panels/wording
 import ./rules/solutions { solution }
 
@@ -167,4 +167,103 @@ test "Start over spares what another tab chooses while its question is open" {
   helpers.give_up(other, "Fizz", "red")
   tab.click("Begin again")
   expect choices_saved(tab) == ["Everyone waits", "Fizz gives up the red stripe"]
+}
+
+const whole_save = `{"day":"tuesday","choices":[["tuesday",["wait"]]],"records":[["monday",41]]}`
+
+fn open_with(save: Str) -> BrowserTab {
+  tab = open_blank_tab()
+  tab.store(:local, "diary", save)
+  tab.visit("/")
+  tab
+}
+
+test "wherever a save is damaged, there's a notice just when it can't be read" {
+  set_time_limit(180s)
+  tab = open_tab("/")
+  for at in 0..=whole_save.size {
+    start = whole_save.first_bytes(at)
+    for save in [start, start + "0" + whole_save[at..]] {
+      tab.store(:local, "diary", save, is_heard: false)
+      tab.reload()
+      if json.try_decode<Diary>(save) is none {
+        expect tab.texts(role(:alert)) == [lost_save_notice]
+        expect tab.has_text(css(".caption"), "Monday night") and tab.texts(role(:tab))[0] == "Mon"
+      } else {
+        expect tab.texts(role(:alert)) == []
+      }
+    }
+  }
+}
+
+test "no button saves a fresh week over a damaged save that this tab never heard of" {
+  set_time_limit(180s)
+  tab = open_tab("/")
+  tab.press("w")
+  for control in controls_in(tab) {
+    tab.store(:local, "diary", "damaged", is_heard: false)
+    saves = tab.count(css(control + ":is(.primary, [aria-selected=false])")) == 1
+    press_control(tab, control)
+    expect tab.stored(:local, "diary") == "damaged"
+    if saves { expect tab.texts(role(:alert)) == [lost_save_notice] }
+
+    tab.store(:local, "diary", none)
+    tab.reload()
+    tab.press("w")
+  }
+}
+
+test "a dismissed notice stays away, until the page starts afresh again" {
+  tab = open_with("damaged")
+  tab.click("Dismiss")
+  tab.press("d")
+  expect tab.texts(role(:alert)) == [] and tab.texts(css("#in-hand h2")) == ["Darn"]
+  tab.reload()
+  expect tab.texts(role(:alert)) == [lost_save_notice]
+  tab.click("Dismiss")
+  helpers.wait_hours(tab, 1)
+  expect choices_saved(tab) == ["Everyone waits"] and tab.texts(role(:alert)) == []
+}
+
+test "the notice outlasts a save that fails, and goes when any tab saves" {
+  (tab, other) = (open_with("damaged"), open_tab("/"))
+  tab.set_storage_full(true)
+  helpers.wait_hours(tab, 1)
+  expect tab.is_visible(lost_save_notice) and other.is_visible(lost_save_notice)
+  tab.set_storage_full(false)
+  helpers.wait_hours(tab, 1)
+  expect not tab.is_visible(lost_save_notice) and not other.is_visible(lost_save_notice)
+}
+
+test "a tab that still has the game doesn't start afresh, or say that it does" {
+  tab = open_with(each(whole_save, "damaged"))
+  resume(tab, :monday, [:wait])
+  tab.store(:local, "diary", "damaged", is_heard: each(true, false))
+  expect tab.texts(role(:alert)) == []
+  helpers.wait_hours(tab, 1)
+  expect choices_saved(tab).size == 2 and tab.texts(role(:alert)) == []
+}
+
+type Discovery = hearing | reloading | choosing
+
+test "the notice is in plain sight and covers nothing, wherever the page was scrolled to" {
+  set_time_limit(120s)
+  (width, height) = each((320, 568), (390, 800), (800, 390), (1440, 900))
+  tab = open_tab("/")
+  tab.resize(width, height)
+  tab.hover("Suggest")
+  found_by = each(Discovery.all)
+  tab.store(:local, "diary", "damaged", is_heard: found_by == :hearing)
+  match found_by {
+    :hearing => {}
+    :reloading => tab.reload()
+    :choosing => helpers.wait_hours(tab, 1)
+  }
+
+  wait(1s)
+
+  box = tab.bounding_box(role(:alert))
+  expect box.y >= 0.0 and box.y + box.height <= F64(height)
+  expect tab.bounding_boxes(css("#masthead, .drawing-sheet")).all(it => not it.overlaps(box))
+  expect not tab.overflows_horizontally(css("html"))
 }
