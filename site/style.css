@@ -23,6 +23,9 @@
 .wool-pink { --wool: #f392bd }
 .wool-sky { --wool: #7fcbea }
 
+/* Whatever is scrolled into view stops short of the notice. */
+html:has(#lost-save) { scroll-padding-top: 5.5rem }
+
 body {
   background: var(--sheet);
   color: var(--ink);
@@ -30,12 +33,13 @@ body {
 
 main {
   display: grid;
-  grid-template: auto minmax(0, 1fr) / minmax(0, 1fr);
+  grid-template: auto auto [sheet] minmax(0, 1fr) / minmax(0, 1fr);
   height: 100dvh;
   min-height: 34rem;
 }
 
 .drawing-sheet {
+  grid-row: sheet;
   display: grid;
   grid-template:
     "talk stage desk" minmax(0, 1fr)

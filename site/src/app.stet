@@ -6,6 +6,7 @@ import ./drawing/model { Model }
 import ./panels/desk { Desk }
 import ./panels/elevations { Elevations }
 import ./panels/keys
+import ./panels/lost_save { LostSave }
 import ./panels/masthead { Masthead }
 import ./panels/reckoning { Reckoning }
 import ./panels/talk { Talk }
@@ -23,6 +24,7 @@ claim never uses Storage.set except [play.write_in_diary]
 view Page() {
   <main class="light" on.keydown={keys.press(event)}>
     <Masthead/>
+    <LostSave/>
     <tabs.Panel id="week" class="drawing-sheet">
       <Model/>
       <Elevations/>

@@ -29,7 +29,26 @@ pub live at_stake: List<Row> = if @considered is some(choice) {
   []
 }
 
-fn write_in_diary(change: pure fn(edit Diary)) { @diary.change(change) }
+// A tab that has already read the game keeps it if the save is then damaged, and loses nothing.
+live is_save_lost = @diary.is_unreadable and @diary.found is none
+
+pub var shows_lost_save = false
+
+task announce_lost_save {
+  restart on @diary.is_unreadable
+
+  @shows_lost_save = @is_save_lost
+}
+
+pub fn dismiss_lost_save() { @shows_lost_save = false }
+
+fn write_in_diary(change: pure fn(edit Diary)) {
+  // If this is the first that the tab knows of a lost save, saving over it would hide the loss.
+  was_lost = @is_save_lost
+  @diary.read_again()
+  if @is_save_lost and not was_lost { return }
+  @diary.change(change)
+}
 
 pub fn is_allowed(choice: Choice) -> Bool { @tonight.refusal(choice) is none }
 

@@ -184,8 +184,9 @@ test "wherever a save is damaged, there's a notice just when it can't be read" {
   for at in 0..=whole_save.size {
     start = whole_save.first_bytes(at)
     for save in [start, start + "0" + whole_save[at..]] {
-      tab.store(:local, "diary", save, is_heard: false)
-      tab.reload()
+      // Clearing the save leaves the tab with no game, and is much quicker than a reload.
+      tab.store(:local, "diary", none)
+      tab.store(:local, "diary", save)
       if json.try_decode<Diary>(save) is none {
         expect tab.texts(role(:alert)) == [lost_save_notice]
         expect tab.has_text(css(".caption"), "Monday night") and tab.texts(role(:tab))[0] == "Mon"
@@ -246,7 +247,7 @@ test "a tab that still has the game doesn't start afresh, or say that it does" {
 
 type Discovery = hearing | reloading | choosing
 
-test "the notice is in plain sight and covers nothing, wherever the page was scrolled to" {
+test "the notice is in plain sight wherever the page was scrolled to, and has its own room" {
   set_time_limit(120s)
   (width, height) = each((320, 568), (390, 800), (800, 390), (1440, 900))
   tab = open_tab("/")
@@ -264,6 +265,9 @@ test "the notice is in plain sight and covers nothing, wherever the page was scr
 
   box = tab.bounding_box(role(:alert))
   expect box.y >= 0.0 and box.y + box.height <= F64(height)
-  expect tab.bounding_boxes(css("#masthead, .drawing-sheet")).all(it => not it.overlaps(box))
   expect not tab.overflows_horizontally(css("html"))
+
+  tab.hover(css("h1"))
+  notice = tab.bounding_box(css("#lost-save"))
+  expect tab.bounding_boxes(css("#masthead, .drawing-sheet")).all(it => not it.overlaps(notice))
 }
