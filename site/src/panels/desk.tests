@@ -43,3 +43,93 @@ test "on a large screen, picking Darn scrolls nothing" {
   expect tab.texts(css("#in-hand h2")) == ["Darn"]
   expect tab.bounding_boxes(tops).map(box => box.y) == before
 }
+
+// These have each of the three layouts, in windows that are too short for all of the desk.
+const windows = [(320, 568), (390, 800), (844, 390), (1024, 700), (1280, 400), (1280, 560)]
+
+// Leaves the page and the desk at their very top, or at their very bottom.
+fn scroll_to_end(tab: BrowserTab, is_bottom: Bool) {
+  if is_bottom {
+    tab.hover(css(".papers .leaf > :last-child"))
+    tab.hover(css("#desk footer"))
+  } else {
+    tab.hover(css(".papers h2"))
+    tab.hover(css("h1"))
+  }
+}
+
+const name_and_choice = "#in-hand h2, .stripe:nth-child(1 of :has(:enabled)) button"
+
+test "however a mitten is picked, and from wherever, its name and first choice come into view" {
+  set_time_limit(240s)
+  (width, height) = each(windows)
+  tab = open_tab("/")
+  tab.resize(width, height)
+
+  // Fizz is left with three rows, so his first stripe is one that he can't give up.
+  helpers.resume(tab, :monday, [
+    :give_up(:fizz, :pink), :give_up(:fizz, :green), :give_up(:fizz, :navy),
+  ])
+  for is_bottom in [false, true] {
+    for way, name in ["Fizz", "Darn", "Admiral"] {
+      scroll_to_end(tab, is_bottom)
+      match way {
+        0 => tab.press("f")
+        1 => tab.click(css("#elevation-darn"))
+        else => tab.click(css("#stray-admiral"))
+      }
+
+      expect tab.texts(css("#in-hand h2")) == [name]
+      expect is_in_view(tab, name_and_choice, ".papers", height)
+    }
+
+    // Gosling's name and first choice are where Admiral's were, so they can be seen already.
+    before = tab.bounding_boxes(css("h1, {name_and_choice}")).map(box => box.y)
+    tab.press("g")
+    expect tab.bounding_boxes(css("h1, {name_and_choice}")).map(box => box.y) == before
+  }
+}
+
+test "a mitten that Suggest picked comes into view when its cost is declined" {
+  set_time_limit(120s)
+  (width, height) = each(windows)
+  tab = open_tab("/")
+  tab.resize(width, height)
+  for uses_key in [true, false] {
+    scroll_to_end(tab, false)
+    tab.press("s")
+    if uses_key { tab.press("escape") } else { tab.click("Not yet") }
+    expect is_in_view(tab, name_and_choice, ".papers", height)
+    tab.press("escape")
+  }
+}
+
+test "however a choice is proposed, and from wherever, its cost comes into view" {
+  set_time_limit(240s)
+  (width, height) = each(windows)
+  tab = open_tab("/")
+  tab.resize(width, height)
+  (cost, scroller) = ("#reckoning h2, #price", if width > 1080 { ".papers" } else { "#reckoning" })
+  tab.press("b")
+
+  // Three rows make the tallest card. Each of the others takes the place of a card that's been
+  // scrolled through, and the last is the same choice again.
+  scroll_to_end(tab, true)
+  tab.click("Cross to the stool")
+  expect is_in_view(tab, cost, scroller, height)
+  for way in [
+    "#from-sill-to-cubbies", "#from-sill-to-stool", "#from-sill-to-stool", "w", "s", "s",
+  ] {
+    scroll_to_end(tab, true)
+    if way.size == 1 { tab.press(way) } else { tab.fire_event(css(way), "click") }
+    expect is_in_view(tab, cost, scroller, height)
+  }
+}
+
+test "on a phone, accepting a cost goes back to the model" {
+  set_time_limit(120s)
+  tab = open_tab("/")
+  tab.resize(390, 800)
+  helpers.give_up(tab, "Darn", "yellow")
+  expect is_in_view(tab, "#stage", "main", 800)
+}
