@@ -56,6 +56,16 @@ pub fn is_allowed(choice: Choice) -> Bool { @tonight.refusal(choice) is none }
 pub fn pick(mitten: Mitten) {
   withdraw()
   @selected = if @selected == mitten { none } else { mitten }
+  scroll_to_selected()
+}
+
+// This scrolls only as far as it must. The name goes last, so it wins if there isn't room for both.
+fn scroll_to_selected() {
+  mitten = @selected else return
+  pattern = @tonight.pattern(mitten)
+  first_choice = pattern.first_where(color => is_allowed(:give_up(mitten, color))) else pattern[0]
+  Window.scroll_into_view("stripe-{first_choice.name}")
+  Window.scroll_into_view("name-in-hand")
 }
 
 pub fn glimpse(choice: Choice?) { @glimpsed = choice }
@@ -64,15 +74,25 @@ pub fn propose(choice: Choice) {
   if not is_allowed(choice) { return }
   @proposal = choice
   @selected = choice.payer() else @selected
+
+  // The cost runs from the card's heading down to its outlook.
+  Window.scroll_into_view("outlook")
+  Window.scroll_into_view("proposal")
 }
 
 pub fn suggest() {
   if @best_plan is some(plan) { propose(plan.next_choice()) }
 }
 
-pub fn withdraw() {
+fn withdraw() {
   @proposal = none
   @glimpsed = none
+}
+
+// The mitten in hand takes the card's place, and may be one that Suggest picked.
+pub fn decline() {
+  withdraw()
+  scroll_to_selected()
 }
 
 pub fn let_go() {

@@ -12,7 +12,7 @@ fn can_act(mitten: Mitten) -> Bool { play.tonight.is_single(mitten) and not play
 pub view InHand(mitten: Mitten) {
   <div id="in-hand" class="leaf">
     <hgroup>
-      <h2 class="headline">{mitten.title}</h2>
+      <h2 id="name-in-hand" class="headline">{mitten.title}</h2>
       <p>{wording.whereabouts(play.tonight, mitten)}</p>
     </hgroup>
     <h3>"Remembers, from fingertip to cuff"</h3>
@@ -27,7 +27,7 @@ pub view InHand(mitten: Mitten) {
 }
 
 view Stripe(mitten: Mitten, color: Color) {
-  <div class="stripe wool-{color.name}">
+  <div id="stripe-{color.name}" class="stripe wool-{color.name}">
     <ul>
       for row in unravelling.stripe(play.tonight.wool.rows_of(mitten), color) {
         <li class.at-stake={play.at_stake.has(row)}>{row.memory}</li>

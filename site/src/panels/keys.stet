@@ -35,7 +35,7 @@ pub fn press(event: KeyEvent) {
     :wait => play.propose(:wait)
     :suggest => play.suggest()
     :take_back => play.take_back()
-    :back => if play.proposal is none { play.let_go() } else { play.withdraw() }
+    :back => if play.proposal is none { play.let_go() } else { play.decline() }
     :help => show_help()
   }
 }

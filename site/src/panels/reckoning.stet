@@ -17,7 +17,7 @@ pub view Reckoning(choice: Choice, night: Night) {
   live after = night.after([choice])
 
   <div id="reckoning" class="leaf" role="group" aria-label="The cost" tabindex="-1" autofocus>
-    <h2 class="headline">{wording.describe(choice)}</h2>
+    <h2 id="proposal" class="headline">{wording.describe(choice)}</h2>
     <h3 id="price">{wording.price(@cost)}</h3>
     <Caveat choice={choice} night={night} cost={@cost}/>
     if not @cost.rows.is_empty() {
@@ -30,7 +30,7 @@ pub view Reckoning(choice: Choice, night: Night) {
     if @after is some(after) { <Outlook night={after} cost={@cost}/> }
     <div class="answers">
       <AcceptButton choice={choice} night={night}/>
-      <button on.click={play.withdraw()}>"Not yet"</button>
+      <button on.click={play.decline()}>"Not yet"</button>
     </div>
   </div>
 }
