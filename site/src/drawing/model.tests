@@ -62,3 +62,10 @@ test "the cuff's yarn stays where it was snagged, and the last row ends at the m
   expect (tab.attribute(css(".strand.wool-green"), "d") else "").cut_last('L').1?.starts_with("13")
     == true
 }
+
+test "the radiator's line shows the scorched row for as long as it's hot" {
+  (waits, label) = each((0, "1+1"), (5, "1+1"), (6, "1"))
+  tab = open_tab("/")
+  helpers.resume(tab, :monday, List.filled(waits, :wait))
+  expect tab.texts(css("#from-sill-to-cubbies")) == [label]
+}
