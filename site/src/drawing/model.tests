@@ -1,6 +1,10 @@
 // These read the model's drawing back.
 import test_tabs { css, open_tab }
 import ../helpers { cross, elevation, give_up, wait_hours }
+import ../rules/mittens { Mitten }
+import ../rules/night { Choice, Night }
+import ../rules/room
+import ../rules/week { Day }
 
 with test_tabs
 
@@ -68,4 +72,24 @@ test "the radiator's line shows the scorched row for as long as it's hot" {
   tab = open_tab("/")
   helpers.resume(tab, :monday, List.filled(waits, :wait))
   expect tab.texts(css("#from-sill-to-cubbies")) == [label]
+}
+
+test "at every hour of every night, each line adds up to the rows that crossing it takes" {
+  set_time_limit(120s)
+  day = each(Day.all)
+  tab = open_tab("/")
+  for hour in 0..12 {
+    waits = List.filled(hour, Choice.wait)
+    helpers.resume(tab, day, waits)
+    before = Night(day).after(waits) else panic("no time")
+    for line in room.crossings {
+      // Only one place is empty, so every line has a mitten at one of its ends.
+      crossings =
+        Mitten.all.filter_map(it => Choice.cross(it, try line.other_end(before.place_of(it))))
+      after = before.after(crossings[..1]) else panic("it was refused")
+      label = tab.texts(css("#from-{line.from.name}-to-{line.to.name}")).join("")
+      expect label.split('+').list().sum(term => term.to_int() else panic("there's no number"))
+        == after.wool.rows(:on_floor).size
+    }
+  }
 }
