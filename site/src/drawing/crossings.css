@@ -28,16 +28,16 @@ text.place {
 }
 
 #radiator-label rect,
-.length circle {
+.length ellipse {
   fill: white;
   stroke: #666;
   stroke-width: 0.9;
-  transition: r 0.2s, fill 0.2s;
+  transition: rx 0.2s, ry 0.2s, fill 0.2s;
 }
 
 .length.open { cursor: pointer }
 
-.length.open circle {
+.length.open ellipse {
   fill: var(--ink);
   stroke: white;
   stroke-width: 2;

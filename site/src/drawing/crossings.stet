@@ -52,6 +52,8 @@ pub view CrossingLengths() {
 // The choices panel has a button for each of these, so they're only for the pointer.
 view Length(crossing: Crossing) {
   live choice = choice_for(crossing)
+  live scorches = crossing.is_over_radiator and play.tonight.is_radiator_hot()
+  live radius = if @choice is none { 10 } else { 15 }
 
   <g
     id="from-{crossing.from.name}-to-{crossing.to.name}"
@@ -63,8 +65,8 @@ view Length(crossing: Crossing) {
     on.pointerenter={play.glimpse(@choice)}
     on.pointerleave={play.glimpse(none)}
   >
-    <circle r={if @choice is none { 10 } else { 15 }}/>
-    <text y="4.5">"{crossing.rows}"</text>
+    <ellipse rx={if @scorches { @radius + 8 } else { @radius }} ry={@radius}/>
+    <text y="4.5">"{crossing.rows}" if @scorches { "+1" }</text>
   </g>
 }
 
