@@ -102,3 +102,15 @@ test "a night that's lost can be ended early, but not one that can still be won"
   helpers.pick(tab, "Darn")
   expect tab.count(css(".stripe li")) == 8 and tab.count(css("#in-hand button")) == 0
 }
+
+test "the eighth is never knitted once morning comes, unless that's taken back" {
+  set_time_limit(120s)
+  tab = open_tab("/")
+  caption = css("#elevation-twin .whereabouts")
+  wait_hours(tab, 12)
+  expect tab.texts(caption) == ["not yet knitted"]
+  end_night(tab)
+  expect tab.texts(caption) == ["never knitted"]
+  tab.click("Take back")
+  expect tab.texts(caption) == ["not yet knitted"]
+}
