@@ -38,7 +38,9 @@ view Twin() {
       <small class="whereabouts">"with {mitten.title}"</small>
     } else {
       <b class="muted">"An eighth"</b>
-      <small class="whereabouts">"not yet knitted"</small>
+      <small class="whereabouts">
+        if play.tonight.is_over { "never knitted" } else { "not yet knitted" }
+      </small>
     }
   </div>
 }
