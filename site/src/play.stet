@@ -29,7 +29,7 @@ pub live at_stake: List<Row> = if @considered is some(choice) {
   []
 }
 
-// A tab that has already read the game keeps it if the save is then damaged, and loses nothing.
+// A tab that has already read the game keeps it if the save is then damaged.
 live is_save_lost = @diary.is_unreadable and @diary.found is none
 
 pub var shows_lost_save = false
