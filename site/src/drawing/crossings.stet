@@ -66,7 +66,9 @@ view Length(crossing: Crossing) {
     on.pointerleave={play.glimpse(none)}
   >
     <ellipse rx={if @scorches { @radius + 8 } else { @radius }} ry={@radius}/>
-    <text y="4.5">"{crossing.rows}" if @scorches { "+1" }</text>
+    <text y="4.5">
+      "{crossing.rows}" if @scorches { "+1" }
+    </text>
   </g>
 }
 
