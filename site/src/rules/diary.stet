@@ -2,6 +2,7 @@
 // damaged or edited can't break a rule. The best endings are taken on trust.
 import json { Json }
 import ./night { Choice, Night }
+import ./pins { PinChange, Pins }
 import ./week { Day }
 
 pub type Diary {
@@ -9,6 +10,7 @@ pub type Diary {
   choices: Map<Day, List<Choice>> = Map(),
   // The most memories that each night has ended with, when all seven were saved.
   pub readonly records: Map<Day, Int> = Map(),
+  pins: Map<Day, Pins> = Map(),
 }
   // Only `choose` moves a night on. Other files can't write the choices at all.
   claim every method except [choose] {
@@ -25,6 +27,10 @@ pub type Diary {
         and (@records.get(day) else 0) >= (old @records.get(day) else 0)
     }
   }
+  // Playing, taking back and starting over leave the pins alone.
+  claim every method except [change_pins] {
+    every day: Day { @pins_on(day) == old @pins_on(day) }
+  }
 
 pub Diary is Json
 
@@ -39,6 +45,7 @@ pub fn Diary.new() -> Diary {
 }
 
 fn Diary.choices_on(self, day: Day) -> List<Choice> { @choices.get(day) else [] }
+pub fn Diary.pins_on(self, day: Day) -> Pins { @pins.get(day) else Pins() }
 
 pub data Turn { before: Night, choice: Choice, after: Night }
 
@@ -108,3 +115,18 @@ pub fn Diary.start_over(edit self, seen: [Turn]) {
 }
 
 pub fn Diary.turn_to(edit self, day: Day) { @day = day }
+
+// `seen` is the night that the player was looking at, which another tab may have turned from.
+pub fn Diary.change_pins(edit self, change: PinChange, seen: Day) {
+  // A night is worked out from its day and its choices, so the wool and the clock stay as they
+  // were.
+  claim identical(self, Diary { ..old self, pins: @pins })
+  claim every day: Day {
+    (day == seen and day == @day) or @pins_on(day) == old @pins_on(day)
+  }
+
+  if @day != seen { return }
+  var changed = @pins_on(@day)
+  changed.change(change, @night().wool)
+  @pins[@day] = changed
+}

@@ -1,3 +1,4 @@
+import ./mittens { Row }
 import ./solutions { solution }
 
 test "a choice isn't made if the night has changed since its cost was shown" {
@@ -68,4 +69,37 @@ test "the diary agrees with a plain stack of nights for each day" (steps: Steps)
 
     expect diary.night() == latest and diary.records == records
   }
+}
+
+test "a night has up to seven pins, each of a memory that its mitten still has" {
+  var diary = Diary()
+  diary.choose(:give_up(:admiral, :yellow), diary.night())
+  for row in Row.all[..2] + Row.all { diary.change_pins(:add(row), :monday) }
+  expect diary.pins_on(:monday).rows == [:tobias, :convoy, :battle, :swan, :puddle, :string, :mo]
+
+  for row in [Row.tobias, Row.swan, Row.swan, Row.bea] { diary.change_pins(:move_up(row), :monday) }
+  diary.change_pins(:remove(:puddle), :monday)
+  diary.change_pins(:add(:bea), :monday)
+  expect diary.pins_on(:monday).rows == [:tobias, :swan, :convoy, :battle, :string, :mo, :bea]
+}
+
+test "pins are saved with their own night, and outlast taking back and starting over" {
+  var diary = Diary()
+  diary.change_pins(:add(:hospital), :monday)
+  for _ in 0..2 { diary.choose(:wait, diary.night()) }
+  diary.take_back(diary.turns())
+  diary.start_over(diary.turns())
+  diary.turn_to(:tuesday)
+
+  // These come from a tab that still shows Monday.
+  diary.change_pins(each(PinChange.add(:mo), PinChange.remove(:hospital)), :monday)
+  saved = json.decode<Diary>(json.encode(diary))
+  expect saved.pins_on(:monday).rows == [:hospital] and saved.pins_on(:tuesday).rows == []
+}
+
+test "a save from before there were pins opens with none" {
+  save = `{"day":"tuesday","choices":[["tuesday",["wait"]]],"records":[["monday",41]]}`
+  diary = json.decode<Diary>(save)
+  expect diary.night().hour == 1 and diary.records.get(:monday) == 41
+  expect Day.all.all(day => diary.pins_on(day).rows.is_empty())
 }

@@ -88,6 +88,8 @@ pub table Row  | owner: Mitten | color: Color | memory: Str {
   waving       | :gosling      | :navy        | "Waving bye-bye"
 }
 
+pub Row is Json
+
 // Whether some rows run from fingertip to cuff, with none of them repeated.
 pub spec fn is_in_order(rows: [Row]) -> Bool {
   every later in 0..rows.size {
