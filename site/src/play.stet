@@ -12,8 +12,9 @@ live diary = storage.slot("diary", Diary(), on.outside_change: let_go())
 pub live turns = @diary.value.turns()
 pub live tonight = @diary.value.night()
 pub live records = @diary.value.records
+pub live pins = @diary.value.pins_on(@diary.value.day)
 pub live rescues = planner.rescues(@tonight)
-pub live best_plan = planner.best_plan(@tonight, @rescues)
+pub live best_plan = planner.best_plan(@tonight, @rescues, @pins)
 
 pub var selected: Mitten? = none
 pub var proposal: Choice? = none

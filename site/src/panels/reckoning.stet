@@ -55,7 +55,7 @@ view Caveat(choice: Choice, night: Night, cost: Cost) {
 }
 
 view Outlook(night: Night, cost: Cost) {
-  live is_hopeful = planner.best_plan(night, planner.rescues(night)) is not none
+  live is_hopeful = planner.best_plan(night, planner.rescues(night), play.pins) is not none
 
   <p id="outlook" class.ominous={not @is_hopeful}>
     if night.singles().is_empty() {

@@ -9,6 +9,7 @@ pub const most_pins = 7
 pub type Pins { pub readonly rows: List<Row> = [] }
   // That isn't `most_pins`, since a slip there would change both.
   claim @rows.size <= 7
+  // allow(slow-guard): there are at most seven.
   claim every later in 0..@rows.size {
     every earlier in 0..later { @rows[earlier] != @rows[later] }
   }
@@ -42,4 +43,12 @@ pub fn Pins.change(edit self, change: PinChange, wool: Wool) {
     :move_up(row) => if @rows.find(row) is some(at) and at > 0 { @rows.swap(at - 1, at) }
     :remove(row) => @rows.retain(other => other != row)
   }
+}
+
+// How much it would hurt to lose some rows. Each pin outweighs all the later ones together.
+pub fn Pins.weight_of(self, lost: [Row]) -> Int {
+  var weight = 0
+  for row in @rows { weight = 2 * weight + if lost.has(row) { 1 } else { 0 } }
+
+  weight
 }

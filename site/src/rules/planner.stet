@@ -1,6 +1,8 @@
-// Looks ahead for the ending that saves all seven with the most memories.
+// Looks ahead for the ending that saves all seven with the dearest pins, and then the most
+// memories.
 import ./mittens { Color, Mitten, Row }
 import ./night { Choice, Night }
+import ./pins { Pins }
 import ./room
 import ./routes { Outcome, Route }
 import ./twin_yarn
@@ -8,7 +10,7 @@ import ./twin_yarn
 // A way to save two mittens as a pair, or one with the twin.
 pub data Rescue { mitten: Mitten, partner: Mitten?, pattern: List<Color>, route: Route }
 
-pub data Plan { choices: List<Choice>, memories: Int }
+pub data Plan { choices: List<Choice>, ending: Night, memories: Int }
 
 // A pair that has nothing left to do needn't wait for the others.
 pub fn Plan.next_choice(self) -> Choice {
@@ -180,12 +182,15 @@ fn Draft.plus(self, rescue: Rescue) -> Draft {
   next
 }
 
-fn Draft.merit(self) -> (Int, Int) { (@memories, -@route.hours()) }
+fn Draft.merit(self, pins: Pins) -> (Int, Int, Int) {
+  (-pins.weight_of(@route.lost), @memories, -@route.hours())
+}
 
 // `options` are in order, with the quickest first.
-fn complete(draft: Draft, options: [Rescue], night: Night, edit best: Draft?) {
+fn complete(draft: Draft, options: [Rescue], night: Night, pins: Pins, edit best: Draft?) {
   if draft.unsaved.is_empty() {
-    if draft.merit() > (best?.merit() else (0, 0)) { best = draft }
+    if best is some(rival) and rival.merit(pins) >= draft.merit(pins) { return }
+    best = draft
     return
   }
 
@@ -198,22 +203,22 @@ fn complete(draft: Draft, options: [Rescue], night: Night, edit best: Draft?) {
     if not draft.can_take(rescue) { continue }
     next = draft.plus(rescue)
     if next.route.fits(night) and next.spare_yarn.all(rows => rows >= 0) {
-      complete(next, options, night, edit best)
+      complete(next, options, night, pins, edit best)
     }
   }
 }
 
 // This is none if it's too late to save everyone. `options` are the night's `rescues`.
-pub fn best_plan(night: Night, options: [Rescue]) -> Plan? {
+pub fn best_plan(night: Night, options: [Rescue], pins: Pins) -> Plan? {
   // The search isn't proved. This holds because each plan is played through before it's given out.
   claim if result is some(plan) {
-    night.after(plan.choices) is some(ending)
-      and ending.memories_saved() == plan.memories
-      and every mitten: Mitten { not ending.is_single(mitten) }
+    night.after(plan.choices) == plan.ending
+      and plan.ending.memories_saved() == plan.memories
+      and every mitten: Mitten { not plan.ending.is_single(mitten) }
   }
 
   var best: Draft? = none
-  complete(first_draft(night), options.sorted_by(it => it.route.hours()), night, edit best)
+  complete(first_draft(night), options.sorted_by(it => it.route.hours()), night, pins, edit best)
   draft = try best
   choices = draft.route.choices(night) + draft.pairings.reversed()
   ending = night.after(choices) else panic("the rules refused the plan")
@@ -221,5 +226,5 @@ pub fn best_plan(night: Night, options: [Rescue]) -> Plan? {
     panic("the plan doesn't end as it promised")
   }
 
-  Plan { choices, memories: draft.memories }
+  Plan { choices, ending, memories: draft.memories }
 }

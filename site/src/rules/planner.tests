@@ -1,9 +1,27 @@
 import random
-import ./slow_search { Search, Time }
+import ./slow_search { Score, Search, Time }
 import ./solutions
 import ./week { Day }
 
-fn plan_for(night: Night) -> Plan? { best_plan(night, rescues(night)) }
+fn plan_for(night: Night, pins: Pins = Pins()) -> Plan? { best_plan(night, rescues(night), pins) }
+
+fn pinned(rows: [Row]) -> Pins {
+  var all = Pins()
+  for row in rows { all.change(:add(row), Night(:monday).wool) }
+
+  all
+}
+
+// Seven pins can seldom all be kept, so their order matters.
+fn random_pins(seed: Int) -> Pins {
+  var rows: List<Row> = copy Row.all, dice = random.new(u64(seed))
+  dice.shuffle(edit rows)
+  pinned(rows[..7])
+}
+
+fn score_of(ending: Night, pins: Pins) -> Score {
+  (pins.rows.map(row => ending.wool.remembers(row)), ending.memories_saved())
+}
 
 // These figures came from a separate search, written in another language.
 test "each night's best ending keeps as many memories as it can" {
@@ -38,15 +56,11 @@ fn hourly_choices(night: Night) -> List<Choice> {
   choices
 }
 
-// Tries every way to spend the hours and then to pair off. It gives 0 if none saves everyone.
-fn best_by_trying_everything(night: Night) -> Int {
-  if night.singles().is_empty() { return night.memories_saved() }
-  var best = 0
-  for choice in if night.hours_left() > 0 { hourly_choices(night) } else { free_choices(night) } {
-    best = max(best, best_by_trying_everything(night.after([choice]) else continue))
-  }
-
-  best
+// Tries every way to spend the hours and then to pair off. It gives those that save everyone.
+fn endings_by_trying_everything(night: Night) -> List<Night> {
+  if night.singles().is_empty() { return [night] }
+  choices = if night.hours_left() > 0 { hourly_choices(night) } else { free_choices(night) }
+  choices.filter_map(it => night.after([it])).flat_map(it => endings_by_trying_everything(it))
 }
 
 test "with two hours left, the planner agrees with trying everything" {
@@ -63,9 +77,13 @@ test "with two hours left, the planner agrees with trying everything" {
     )
   }
 
-  best = best_by_trying_everything(night)
-  expect (plan_for(night)?.memories else 0) == best
-  expect (Search(night).most_memories() else 0) == best
+  (endings, search) = (endings_by_trying_everything(night), Search(night))
+  for pins in [Pins()]
+      + night.wool.rows(:in_mitten).chunks(7).map(rows => pinned(rows.reversed())) {
+    best = endings.map(ending => score_of(ending, pins)).max()
+    expect plan_for(night, pins: pins).map(plan => score_of(plan.ending, pins)) == best
+    expect search.best_ending(pins.rows) == best
+  }
 }
 
 // Tries every way to spend the hours up to `until`. For each pairing and number of rows that the
@@ -138,6 +156,7 @@ fn expect_no_way_is_lost(options: [Rescue], search: Search) {
       (hot, cold) = (way.hours.hot, way.hours.cold)
       expect theirs.any(
         it => it.pattern == way.pattern
+          and not way.kept.any(row => it.route.lost.has(row))
           and it.route.hours() <= hot + cold
           and it.route.while_hot.size <= hot
           and it.route.once_cold.size <= cold
@@ -147,7 +166,7 @@ fn expect_no_way_is_lost(options: [Rescue], search: Search) {
 }
 
 // Compares all that the page shows of the planner with the slow search, and plays its plan.
-fn checked_plan(night: Night) -> Plan? {
+fn checked_plan(night: Night, pins: Pins = Pins()) -> Plan? {
   (options, search) = (rescues(night), Search(night))
   expect_no_way_is_lost(options, search)
   for i, mitten in Mitten.all {
@@ -159,8 +178,8 @@ fn checked_plan(night: Night) -> Plan? {
     }
   }
 
-  found = best_plan(night, options)
-  expect found?.memories == search.most_memories()
+  found = best_plan(night, options, pins)
+  expect found.map(it => score_of(it.ending, pins)) == search.best_ending(pins.rows)
   plan = try found
   ending = night.after(plan.choices) else panic("the plan was refused")
   expect ending.singles().is_empty() and ending.memories_saved() == plan.memories
@@ -197,6 +216,53 @@ test "at every hour of a reckless night, the planner agrees with the slow search
   }
 
   expect warnings > 0
+}
+
+test "with pins, the planner agrees with the slow search at every hour of a wayward night" {
+  set_time_limit(180s)
+  (day, seed) = (each(Day.all), each(1, 2, 3))
+  var night = Night(day), dice = random.new(u64(seed))
+  while not night.singles().is_empty() {
+    // The pins are new each time, so some are already safe or forgotten.
+    plan =
+      checked_plan(night, pins: random_pins(dice.below(1_000_000))) else panic("there's no plan")
+    choices = hourly_choices(night) + night.pairings()
+    astray = night.after([choices[dice.below(choices.size)]])
+    if astray is some(later) and plan_for(later) is not none {
+      night = copy later
+    } else {
+      expect night.choose(plan.next_choice())
+    }
+  }
+}
+
+test "the dearest pin is kept first, whatever that costs the others" {
+  names: List<Row> = [:tobias, :mo, :ottilie, :ruth, :ines, :kofi, :bea]
+  cases: List<(Day, List<Row>, List<Row>, Int)> = [
+    (:wednesday, [:hospital], [:hospital], 37),
+    (:tuesday, [:tobias, :big_winter], [:tobias], 39),
+    (:tuesday, [:big_winter, :tobias], [:big_winter], 37),
+    (:friday, names, [:tobias, :mo, :ottilie, :bea], 34),
+    (:friday, names.filter(it => it != :ottilie), [:tobias, :mo, :ruth, :bea], 35),
+  ]
+  (day, rows, kept, memories) = each(cases)
+  plan = plan_for(Night(day), pins: pinned(rows)) else panic("there's no plan")
+  expect rows.filter(row => plan.ending.wool.remembers(row)) == kept and plan.memories == memories
+}
+
+test "with pins, every suggestion keeps to the ending that was first promised" {
+  set_time_limit(120s)
+  (day, seed) = (each(Day.all), each(0..6))
+  (dusk, pins) = (Night(day), random_pins(10 * Int(day) + seed))
+  promised = plan_for(dusk, pins: pins)?.ending else panic("there's no plan")
+  var night = dusk
+  while not night.is_over {
+    plan = plan_for(night, pins: pins) else panic("the plan ran out")
+    expect score_of(plan.ending, pins) == score_of(promised, pins)
+    expect night.choose(plan.next_choice())
+  }
+
+  expect night.singles().is_empty() and score_of(night, pins) == score_of(promised, pins)
 }
 
 test "the closest match is the longest pattern that both can reach, in the fewest hours" {

@@ -9,6 +9,8 @@ pub data Route {
   while_hot: List<Choice> = [],
   any_time: List<Choice> = [],
   once_cold: List<Choice> = [],
+  // The rows that the steps unravel.
+  lost: List<Row> = [],
 }
 
 // The hours that are spent unravelling.
@@ -20,6 +22,7 @@ pub fn Route.joined(self, other: Route) -> Route {
     while_hot: @while_hot + other.while_hot,
     any_time: @any_time + other.any_time,
     once_cold: @once_cold + other.once_cold,
+    lost: @lost + other.lost,
   }
 }
 
@@ -53,17 +56,19 @@ pub fn Route.choices(self, night: Night) -> List<Choice> {
 type Timing = while_hot | any_time | once_cold
 
 // This is none if the radiator would have to heat up again.
-fn Route.followed_by(self, step: Choice, timing: Timing) -> Route? {
+fn Route.followed_by(self, step: Step) -> Route? {
   has_cooled = not @once_cold.is_empty()
-  match timing {
+  lost = @lost + step.lost
+  match step.timing {
     :while_hot if has_cooled => none
-    :while_hot => Route { while_hot: @while_hot + @any_time + [step] }
-    :any_time if not has_cooled => Route { ..self, any_time: @any_time + [step] }
-    else => Route { ..self, once_cold: @once_cold + [step] }
+    :while_hot => Route { while_hot: @while_hot + @any_time + [step.choice], lost }
+    :any_time if not has_cooled => Route { ..self, any_time: @any_time + [step.choice], lost }
+    else => Route { ..self, once_cold: @once_cold + [step.choice], lost }
   }
 }
 
-// Two mittens that can reach the same Outcome can pair.
+// Two mittens that can reach the same Outcome can pair. No stripe has more than two rows, so every
+// route to one pattern keeps the same memories, and a slower one never saves a pin.
 pub data Outcome { place: Place, pattern: List<Color> }
 
 data Step { choice: Choice, timing: Timing, to: Place, lost: List<Row> }
@@ -105,7 +110,7 @@ pub fn outcomes(night: Night, mitten: Mitten) -> Map<Outcome, List<Route>> {
 
     for step in steps_from(mitten, place, rows) {
       if rows.size - step.lost.size < unravelling.fewest_rows { continue }
-      longer = route.followed_by(step.choice, step.timing) else continue
+      longer = route.followed_by(step) else continue
       if not longer.fits(night) { continue }
       queue.push_back((step.to, rows.filter(row => not step.lost.has(row)), longer))
     }

@@ -27,6 +27,7 @@ test "around the hour that the radiator cools, the routes reach just what the ru
     for route in ways {
       after = night.after(route.choices(night)) else panic("the route was refused")
       expect outcome_in(after, mitten) == outcome
+      expect route.lost.sorted_by(row => Int(row)) == after.wool.rows(:on_floor)
     }
   }
 

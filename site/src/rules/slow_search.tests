@@ -30,19 +30,19 @@ fn hours_left(night: Night) -> Hours {
   Hours { hot: cool.hour - night.hour, cold: cool.hours_left() }
 }
 
-// Where a mitten may end up and what it looks like there, with all the hours that that can take.
-type Fates = Map<(Place, List<Color>), Set<Hours>>
+// Where a mitten may end up and the rows that it has there, with all the hours that that can take.
+type Fates = Map<(Place, List<Row>), Set<Hours>>
 
 fn fates_of(start: Night, mitten: Mitten) -> Fates {
   steps = Place.all.map(to => Choice.cross(mitten, to))
     + Color.all.map(color => Choice.give_up(mitten, color))
-  var fates: Fates = Map(), seen = Set<(Place, List<Color>, Hours, Int)>()
+  var fates: Fates = Map(), seen = Set<(Place, List<Row>, Hours, Int)>()
   var to_try: List<(Night, Hours)> = [(start, Hours {})]
   while to_try.pop() is some((night, spent)) {
-    (place, pattern) = (night.place_of(mitten), night.pattern(mitten))
-    if seen.has((place, pattern, spent, night.hour)) { continue }
-    seen.add((place, pattern, spent, night.hour))
-    fates.get_or_insert((place, pattern), Set()).add(spent)
+    (place, rows) = (night.place_of(mitten), night.wool.rows_of(mitten))
+    if seen.has((place, rows, spent, night.hour)) { continue }
+    seen.add((place, rows, spent, night.hour))
+    fates.get_or_insert((place, rows), Set()).add(spent)
 
     this_hour = if night.is_radiator_hot() { Hours { hot: 1 } } else { Hours { cold: 1 } }
     to_try.push((once_cool(night), spent))
@@ -54,7 +54,8 @@ fn fates_of(start: Night, mitten: Mitten) -> Fates {
   fates
 }
 
-pub data Way { pattern: List<Color>, hours: Hours }
+// `kept` has the rows of one mitten, or of both of a pair.
+pub data Way { pattern: List<Color>, kept: List<Row>, hours: Hours }
 
 // The ways to save each two mittens. A mitten that's named twice is saved by the twin.
 pub type Search {
@@ -86,7 +87,7 @@ pub fn Search.new(night: Night) -> Search {
 fn remnants_in(fates: Fates) -> List<Way> {
   var ways = Set<Way>()
   for fate, times in fates {
-    for hours in times { ways.add(Way { pattern: fate.1, hours }) }
+    for hours in times { ways.add(Way { pattern: mittens.pattern_of(fate.1), kept: fate.1, hours }) }
   }
 
   ways.keys().sorted_by(way => way.hours.total())
@@ -96,7 +97,7 @@ fn ways_to_knit(fates: Fates) -> Set<Way> {
   var ways = Set<Way>()
   for fate, times in fates {
     if fate.0 != :basket { continue }
-    for hours in times { ways.add(Way { pattern: fate.1, hours }) }
+    for hours in times { ways.add(Way { pattern: mittens.pattern_of(fate.1), kept: fate.1, hours }) }
   }
 
   ways
@@ -105,9 +106,12 @@ fn ways_to_knit(fates: Fates) -> Set<Way> {
 fn ways_to_pair(first: Fates, second: Fates, left: Hours) -> Set<Way> {
   var ways = Set<Way>()
   for fate, times in first {
-    other_times = second.get(fate) else continue
-    for hours in times.keys().flat_map(own => other_times.keys().map(other => own.plus(other))) {
-      if hours.fit_in(left) { ways.add(Way { pattern: fate.1, hours }) }
+    pattern = mittens.pattern_of(fate.1)
+    for other_fate, other_times in second {
+      if other_fate.0 != fate.0 or mittens.pattern_of(other_fate.1) != pattern { continue }
+      for hours in times.keys().flat_map(own => other_times.keys().map(other => own.plus(other))) {
+        if hours.fit_in(left) { ways.add(Way { pattern, kept: fate.1 + other_fate.1, hours }) }
+      }
     }
   }
 
@@ -169,56 +173,63 @@ fn Search.dropped(self, mitten: Mitten, way: Way, color: Color) -> Int {
   @patterns[Int(mitten)].count(it => it == color) - way.pattern.count(it => it == color)
 }
 
+// Whether each pin is kept, dearest first, and then how many memories are. Greater is better.
+pub type Score = (List<Bool>, Int)
+
+fn with_rows(score: Score, pins: [Row], kept: [Row]) -> Score {
+  (List.filled_by(pins.size, i => score.0[i] or kept.has(pins[i])), score.1 + kept.size)
+}
+
 // Some mittens have been saved. `yarn` is how many rows of each color aren't in a saved one.
-data Progress { unsaved: List<Mitten>, has_twin: Bool, spent: Hours, yarn: [Int; 6], memories: Int }
+data Progress { unsaved: List<Mitten>, has_twin: Bool, spent: Hours, yarn: [Int; 6], score: Score }
 
 fn Progress.set_aside(edit self, pattern: [Color]) {
   for color in pattern { @yarn[Int(color)] -= 1 }
 }
 
-fn progress_in(night: Night) -> Progress {
+fn progress_in(night: Night, pins: [Row]) -> Progress {
   var progress = Progress {
     unsaved: night.singles(),
     has_twin: night.are_needles_used(),
     spent: Hours {},
     yarn: [0; 6],
-    memories: 0,
+    score: (List.filled(pins.size, false), 0),
   }
 
   for row in Row.all { progress.yarn[Int(row.color)] += 1 }
   progress.set_aside(mittens.pattern_of(night.twin))
   for mitten in Mitten.all.filter(it => not night.is_single(it)) {
     progress.set_aside(night.pattern(mitten))
-    progress.memories += night.pattern(mitten).size
+    progress.score = with_rows(progress.score, pins, night.wool.rows_of(mitten))
   }
 
   progress
 }
 
-fn Progress.saving(self, first: Mitten, second: Mitten, way: Way) -> Progress {
+fn Progress.saving(self, first: Mitten, second: Mitten, way: Way, pins: [Row]) -> Progress {
   var next = self
   next.unsaved.retain(mitten => mitten != first and mitten != second)
   next.has_twin = @has_twin or first == second
   next.spent = @spent.plus(way.hours)
   next.set_aside(way.pattern + way.pattern)
-  next.memories += way.pattern.size * if first == second { 1 } else { 2 }
+  next.score = with_rows(@score, pins, way.kept)
   next
 }
 
-// The most memories that the night can end with when all seven are saved, or none if they can't be.
-pub fn Search.most_memories(self) -> Int? {
-  var endings = List<Int>(), seen = Set<Progress>()
-  var to_try: List<Progress> = [progress_in(@night)]
+// The best that the night can end with when all seven are saved, or none if they can't be.
+pub fn Search.best_ending(self, pins: [Row]) -> Score? {
+  var endings = List<Score>(), seen = Set<Progress>()
+  var to_try: List<Progress> = [progress_in(@night, pins)]
   while to_try.pop() is some(progress) {
     if progress.yarn.any(rows => rows < 0) or seen.has(progress) { continue }
     seen.add(progress)
-    if progress.unsaved.is_empty() { endings.push(progress.memories) }
+    if progress.unsaved.is_empty() { endings.push(progress.score) }
     for second in progress.unsaved {
       first = progress.unsaved[0]
       if first == second and progress.has_twin { continue }
       for way in @ways.get((first, second)) else continue {
         if progress.spent.plus(way.hours).fit_in(@left) {
-          to_try.push(progress.saving(first, second, way))
+          to_try.push(progress.saving(first, second, way, pins))
         }
       }
     }
