@@ -64,7 +64,7 @@ test "two mittens are offered as a pair only once they match" {
   tab.click("Pair them")
   expect tab.texts(css("#elevation-fizz .whereabouts")) == ["with Biscuit"]
   pick(tab, "Fizz")
-  expect tab.count(css(".stripe li")) == 6 and tab.count(css("#in-hand button")) == 0
+  expect tab.count(css(".stripe li")) == 6 and tab.count(css("#in-hand button:not(.pin)")) == 0
 }
 
 test "a choice that would doom someone says so beforehand" {

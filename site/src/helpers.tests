@@ -1,5 +1,6 @@
 import json
 import test_tabs { BrowserTab, css, role }
+import ./rules/mittens { Row }
 import ./rules/night { Choice }
 import ./rules/week { Day }
 
@@ -41,6 +42,13 @@ pub fn selectors_in(tab: BrowserTab, parent: Str, kind: Str) -> List<Text> {
 
 pub fn pick(tab: BrowserTab, name: Str) {
   if tab.texts(css("#in-hand h2")) != [name] { tab.click(css("#elevation-{name.lower_ascii()}")) }
+}
+
+pub fn pin(tab: BrowserTab, rows: [Row]) {
+  for row in rows {
+    pick(tab, row.owner.title)
+    tab.click("Pin {row.memory}")
+  }
 }
 
 pub fn cross(tab: BrowserTab, name: Str, place: Str) {

@@ -4,6 +4,7 @@ import widgets/dialog
 import ./rules/diary { Diary }
 import ./rules/mittens { Mitten, Row }
 import ./rules/night { Choice, Night }
+import ./rules/pins { PinChange }
 import ./rules/planner
 import ./rules/week { Day }
 
@@ -18,6 +19,9 @@ pub live best_plan = planner.best_plan(@tonight, @rescues, @pins)
 
 pub var selected: Mitten? = none
 pub var proposal: Choice? = none
+
+// The memory that would have been an eighth pin.
+pub var refused_pin: Row? = none
 
 // The choice that the pointer is resting on.
 var glimpsed: Choice? = none
@@ -88,6 +92,7 @@ pub fn suggest() {
 fn withdraw() {
   @proposal = none
   @glimpsed = none
+  @refused_pin = none
 }
 
 // The mitten in hand takes the card's place, and may be one that Suggest picked.
@@ -112,6 +117,17 @@ pub fn take_back() {
   withdraw()
   seen = @turns
   write_in_diary(it => it.take_back(seen))
+}
+
+pub fn change_pins(change: PinChange) {
+  seen = @tonight.day
+  write_in_diary(it => it.change_pins(change, seen))
+  @refused_pin = match change {
+    :add(row) if @pins.is_full() and not @pins.has(row) => row
+    else => none
+  }
+
+  if @refused_pin is not none { Window.scroll_into_view("pin-refused") }
 }
 
 // Each night keeps its own progress, so turning to another loses nothing.

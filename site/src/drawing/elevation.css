@@ -36,3 +36,16 @@ text {
   stroke-width: 7;
   paint-order: stroke;
 }
+
+/* It has both ink and white, so that it shows on any wool. */
+.pin path {
+  fill: white;
+  stroke: var(--ink);
+  stroke-width: 1;
+}
+
+.pin circle {
+  fill: var(--ink);
+  stroke: white;
+  stroke-width: 1.6;
+}

@@ -2,7 +2,7 @@
 import ../rules/mittens { Row }
 import ./knitting { Knitted, row_height }
 
-pub view Elevation(rows: List<Row>, at_stake: List<Row> = []) {
+pub view Elevation(rows: List<Row>, at_stake: List<Row> = [], pinned: List<Row> = []) {
   live height = knitting.height_of(rows)
 
   <svg viewBox="-54 -6 116 116" aria-hidden="true">
@@ -13,6 +13,12 @@ pub view Elevation(rows: List<Row>, at_stake: List<Row> = []) {
       <text class="initial" x="-41" y={(F64(position) + 0.8) * row_height}>
         {row.color.name.first_bytes(1).upper_ascii()}
       </text>
+      if pinned.has(row) {
+        <g class="pin" transform="translate(0 {(F64(position) + 0.55) * row_height})">
+          <path d="M-14 -1.8 H12 L21 0 L12 1.8 H-14 Z"/>
+          <circle cx="-14" r="5"/>
+        </g>
+      }
     }
     if not rows.is_empty() {
       <path

@@ -23,7 +23,7 @@ test "on a phone, picking Darn shows her name and a choice, and the choice shows
   tab.tap(css(each("#elevation-darn", "#stray-darn")))
   wait(1s)
   expect tab.texts(css("#in-hand h2")) == ["Darn"]
-  expect is_in_view(tab, "#in-hand h2, .stripe:first-child button", ".papers", 800)
+  expect is_in_view(tab, "#in-hand h2, .stripe:first-child .give-up", ".papers", 800)
 
   tab.tap("Give up the yellow stripe")
   expect tab.texts(css("#reckoning li b"))
@@ -58,7 +58,7 @@ fn scroll_to_end(tab: BrowserTab, is_bottom: Bool) {
   }
 }
 
-const name_and_choice = "#in-hand h2, .stripe:nth-child(1 of :has(:enabled)) button"
+const name_and_choice = "#in-hand h2, .stripe:nth-child(1 of :has(.give-up:enabled)) .give-up"
 
 test "however a mitten is picked, and from wherever, its name and first choice come into view" {
   set_time_limit(240s)

@@ -1,7 +1,7 @@
 // The row of side elevations under the model.
 import ../drawing/elevation { Elevation }
 import ../play
-import ../rules/mittens { Mitten }
+import ../rules/mittens { Mitten, Row }
 import ./tally { Tally }
 import ./wording
 
@@ -15,16 +15,22 @@ pub view Elevations() {
   </section>
 }
 
+fn describe(row: Row) -> Text {
+  if play.pins.has(row) { "pinned {row.color.name}" } else { row.color.name }
+}
+
 view Stray(mitten: Mitten) {
+  live rows = play.tonight.wool.rows_of(mitten)
+
   <button
     id="elevation-{mitten.name}"
     class="elevation plain"
     aria-label={mitten.title}
-    aria-description={play.tonight.pattern(mitten).map(color => color.name).join(", ")}
+    aria-description={@rows.map(row => describe(row)).join(", ")}
     aria-pressed={play.selected == mitten}
     on.click={play.pick(mitten)}
   >
-    <Elevation rows={play.tonight.wool.rows_of(mitten)} at_stake={play.at_stake}/>
+    <Elevation rows={@rows} at_stake={play.at_stake} pinned={play.pins.rows}/>
     <b>{mitten.title}</b>
     <small class="whereabouts">{wording.whereabouts(play.tonight, mitten)}</small>
   </button>

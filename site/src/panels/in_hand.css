@@ -14,7 +14,7 @@ hgroup p { color: var(--pencil) }
   align-items: center;
   justify-content: space-between;
   gap: 0.4rem;
-  padding: 0.15rem 0 0.15rem 1.6rem;
+  padding: 0.15rem 0 0.15rem 1.25rem;
   border-top: 1px solid var(--rule);
   background: linear-gradient(to right, var(--wool) 1rem, transparent 0);
 }
@@ -23,12 +23,36 @@ ul {
   margin: 0;
   padding: 0;
   list-style: none;
-  font: 1rem/1.55 var(--font-heading);
 }
 
 li { margin: 0 }
 
-.at-stake {
+.pin {
+  display: flex;
+  align-items: center;
+  justify-content: start;
+  gap: 0.25rem;
+  padding: 0.2rem 0;
+  font: 1rem/1.25 var(--font-heading);
+  text-align: left;
+  white-space: normal;
+}
+
+.pin :global(svg) {
+  flex: none;
+  color: var(--pencil);
+}
+
+.pin[aria-pressed="true"] { font-weight: 700 }
+
+.pin[aria-pressed="true"] :global(svg) {
+  color: var(--ink);
+  fill: var(--ink);
+}
+
+.give-up { flex: none }
+
+.at-stake .pin {
   color: var(--pencil);
   text-decoration: line-through 2px var(--wool);
 }

@@ -1,6 +1,7 @@
 // The mitten that has been picked: what it remembers, and what it could do.
+import icons { Icon }
 import ../play
-import ../rules/mittens { Color, Mitten }
+import ../rules/mittens { Color, Mitten, Row }
 import ../rules/room
 import ../rules/unravelling
 import ./matches { Matches }
@@ -30,19 +31,39 @@ view Stripe(mitten: Mitten, color: Color) {
   <div id="stripe-{color.name}" class="stripe wool-{color.name}">
     <ul>
       for row in unravelling.stripe(play.tonight.wool.rows_of(mitten), color) {
-        <li class.at-stake={play.at_stake.has(row)}>{row.memory}</li>
+        <Memory row={row}/>
       }
     </ul>
     if can_act(mitten) {
       <Offer
         choice={:give_up(mitten, color)}
-        class="small"
+        class="give-up small"
         aria-label="Give up the {color.name} stripe"
       >
         "Give up"
       </Offer>
     }
   </div>
+}
+
+view Memory(row: Row) {
+  live is_pinned = play.pins.has(row)
+
+  <li class.at-stake={play.at_stake.has(row)}>
+    <button
+      class="pin plain"
+      aria-label="Pin {row.memory}"
+      aria-pressed={@is_pinned}
+      on.click={play.change_pins(if @is_pinned { :remove(row) } else { :add(row) })}
+    >
+      <Icon name={icons.pin}/>{row.memory}
+    </button>
+    if play.refused_pin == row {
+      <p id="pin-refused" class="ominous" role="alert">
+        "A night can only have seven pins. Remove one first."
+      </p>
+    }
+  </li>
 }
 
 view Crossings(mitten: Mitten) {

@@ -100,7 +100,7 @@ test "a night that's lost can be ended early, but not one that can still be won"
   tab.click("Let morning come")
   expect tab.count(css(".binned")) == 7 and tab.texts(css("#clock")) == ["7 am"]
   helpers.pick(tab, "Darn")
-  expect tab.count(css(".stripe li")) == 8 and tab.count(css("#in-hand button")) == 0
+  expect tab.count(css(".stripe li")) == 8 and tab.count(css("#in-hand button:not(.pin)")) == 0
 }
 
 test "the eighth is never knitted once morning comes, unless that's taken back" {
