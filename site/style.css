@@ -42,6 +42,7 @@ main {
   grid-row: sheet;
   display: grid;
   grid-template:
+    "pinned stage desk" fit-content(50dvh)
     "talk stage desk" minmax(0, 1fr)
     "talk elevations desk" auto
     / clamp(15rem, 21vw, 26rem) minmax(0, 1fr) clamp(20rem, 22vw, 25rem);
@@ -52,12 +53,14 @@ main {
 }
 
 #elevations,
+#pinned,
 #talk,
 #desk { background: var(--sheet) }
 
 .stage { grid-area: stage }
 #elevations { grid-area: elevations }
 #desk { grid-area: desk }
+#pinned { grid-area: pinned }
 #talk { grid-area: talk }
 
 @media (max-width: 1080px) {
@@ -67,16 +70,19 @@ main {
     grid-template:
       "stage stage" min(64vw, 58dvh)
       "elevations elevations" auto
+      "pinned desk" auto
       "talk desk" 1fr
       / minmax(0, 1fr) minmax(0, 1fr);
   }
 
-  #talk { contain: size }
+  #talk { contain: size; min-height: 30dvh }
 }
 
 @media (max-width: 660px) {
   .drawing-sheet {
-    grid-template: "stage" 72vw "talk" 30dvh "elevations" auto "desk" auto / minmax(0, 1fr);
+    grid-template:
+      "stage" 72vw "talk" 30dvh "elevations" auto "desk" auto "pinned" auto
+      / minmax(0, 1fr);
   }
 }
 

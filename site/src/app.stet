@@ -8,6 +8,7 @@ import ./panels/elevations { Elevations }
 import ./panels/keys
 import ./panels/lost_save { LostSave }
 import ./panels/masthead { Masthead }
+import ./panels/pinned { Pinned }
 import ./panels/reckoning { Reckoning }
 import ./panels/talk { Talk }
 import ./play
@@ -29,6 +30,7 @@ view Page() {
       <Model/>
       <Elevations/>
       <Desk/>
+      <Pinned/>
       <Talk/>
     </tabs.Panel>
     <keys.Help/>

@@ -51,6 +51,20 @@ pub fn pin(tab: BrowserTab, rows: [Row]) {
   }
 }
 
+pub fn standings(tab: BrowserTab) -> List<Text> { tab.texts(css("#pins .standing")) }
+
+// How many memories the page says that the best ending has.
+pub fn best_ending(tab: BrowserTab) -> Int? {
+  words = tab.texts(css("#best-ending")).join("")
+  (try (try words.strip_prefix("The best ending has ")).strip_suffix(" memories.")).to_int()
+}
+
+// Whether a word is on the page, for the eye or for a screen reader.
+pub fn mentions(tab: BrowserTab, word: Str) -> Bool {
+  attributes = ["aria-label", "aria-description", "title", "id", "class"]
+  tab.screen().contains(word) or attributes.any(name => tab.count(css("[{name}*={word}]")) > 0)
+}
+
 pub fn cross(tab: BrowserTab, name: Str, place: Str) {
   pick(tab, name)
   tab.click("Cross to the {place}")

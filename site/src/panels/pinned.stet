@@ -1,0 +1,71 @@
+// The best ending that's still open, and how each pin stands.
+import icons { Icon }
+import ../play
+import ../rules/mittens { Row }
+import ../rules/standing { Standing, standing_of }
+
+table label(standing: Standing) -> Str {
+  :safe         => "safe"
+  :can_be_kept  => "can be kept"
+  :out_of_reach => "out of reach"
+  :forgotten    => "forgotten"
+}
+
+pub view Pinned() {
+  <section id="pinned" aria-label="Pins" tabindex="-1">
+    <p id="best-ending" role="status">
+      if play.best_plan is some(plan) {
+        "The best ending has " <b>"{plan.memories} memories"</b> "."
+      } else {
+        "No ending saves all seven now."
+      }
+    </p>
+    if play.pins.rows.is_empty() {
+      <p class="muted">"Pin a memory in a mitten's list to put it first."</p>
+    } else {
+      <h2>"Pins, dearest first"</h2>
+      <PinList/>
+    }
+  </section>
+}
+
+view PinList() {
+  <ol id="pins">
+    for i, row in play.pins.rows key row { <Pin row={row} place={i + 1}/> }
+  </ol>
+}
+
+view Pin(row: Row, place: Int) {
+  live standing = standing_of(row, play.tonight, play.best_plan)
+
+  // Nothing else here may say which row this is.
+  live name = if @standing == :forgotten { "Something of {row.owner.title}'s" } else { row.memory }
+
+  // This takes the focus when its pin reaches the top, and so loses its button.
+  <li class="is-{@standing.name}" tabindex="-1">
+    <span class="place">"{place}"</span>
+    <span class="words">
+      <span class="name">{@name}</span>
+      <small>
+        if @standing != :forgotten { "{row.owner.title} · " }
+        <b class="standing">{label(@standing)}</b>
+      </small>
+    </span>
+    if place > 1 {
+      <button
+        class="icon ghost small"
+        aria-label="Move up pin {place}, {@name}"
+        on.click={play.change_pins(:move_up(row))}
+      >
+        <Icon name={icons.arrow_up}/>
+      </button>
+    }
+    <button
+      class="icon ghost small"
+      aria-label="Remove pin {place}, {@name}"
+      on.click={play.change_pins(:remove(row))}
+    >
+      <Icon name={icons.x}/>
+    </button>
+  </li>
+}

@@ -1,0 +1,31 @@
+// What's to become of a pinned memory.
+import ./mittens { Mitten, Row }
+import ./night { Night }
+import ./pins { Pins }
+import ./planner { Plan, Rescue }
+
+pub type Standing = safe | can_be_kept | out_of_reach | forgotten
+
+// `best` is the night's best plan.
+pub fn standing_of(row: Row, night: Night, best: Plan?) -> Standing {
+  claim (result == :forgotten) == (night.wool.where_is(row) != :in_mitten)
+  claim (result == :safe)
+    == (night.wool.where_is(row) == :in_mitten and night.company_of(row.owner) != :single)
+
+  if not night.wool.remembers(row) { return :forgotten }
+  if not night.is_single(row.owner) { return :safe }
+  if best is some(plan) and plan.ending.wool.remembers(row) { :can_be_kept } else { :out_of_reach }
+}
+
+// "Can be kept" is never an empty promise: there are choices that the rules accept, and that save
+// all seven with that memory, and with just the number of memories that's shown.
+pub proof fn can_be_kept_is_true(row: Row, night: Night, options: [Rescue], pins: Pins) {
+  spec best = planner.best_plan(night, options, pins)
+  claim if standing_of(row, night, best) == :can_be_kept {
+    best is some(plan)
+      and night.after(plan.choices) is some(ending)
+      and ending.wool.where_is(row) == :in_mitten
+      and ending.memories_saved() == plan.memories
+      and every mitten: Mitten { not ending.is_single(mitten) }
+  }
+}
