@@ -4,7 +4,7 @@ import widgets/dialog
 import ./rules/diary { Diary }
 import ./rules/mittens { Mitten, Row }
 import ./rules/night { Choice, Night }
-import ./rules/pins { PinChange }
+import ./rules/pins { PinChange, Pins }
 import ./rules/planner
 import ./rules/week { Day }
 
@@ -107,9 +107,9 @@ pub fn let_go() {
 }
 
 // Only the button on the cost's card may call this, as app.stet claims. It passes what the
-// card was drawn from, which `proposal` and `tonight` may no longer be.
-pub fn confirm(choice: Choice, seen: Night) {
-  write_in_diary(it => it.choose(choice, seen))
+// card was drawn from, which `proposal`, `tonight` and `pins` may no longer be.
+pub fn confirm(choice: Choice, seen: Night, seen_pins: Pins) {
+  write_in_diary(it => it.choose(choice, seen, seen_pins))
   if choice.payer() is none { let_go() } else { withdraw() }
 }
 

@@ -125,6 +125,17 @@ test "a cost isn't accepted if another tab has changed it, and this one never he
   expect helpers.elevation(tab, "fizz") == "YYRNNP" and tab.count(css("#reckoning")) == 0
 }
 
+test "a cost isn't accepted if another tab has pinned what it takes, and this one never heard" {
+  tab = open_tab("/")
+  helpers.pin(tab, [:hospital])
+  elsewhere = tab.stored(:local, "diary")
+  tab.click("Pin The hand at the hospital")
+  tab.click("Give up the red stripe")
+  tab.store(:local, "diary", elsewhere, is_heard: false)
+  tab.click("Unravel")
+  expect choices_saved(tab) == [] and helpers.standings(tab) == ["can be kept"]
+}
+
 test "Take back and Start over spare another night, if this tab never heard that it was begun" {
   tab = open_tab("/")
   helpers.wait_hours(tab, 2)

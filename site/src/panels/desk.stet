@@ -12,7 +12,12 @@ pub view Desk() {
   <section id="desk" aria-label="Choices" tabindex="-1">
     <div class="papers">
       if play.proposal is some(choice) {
-        <Reckoning key={wording.describe(choice)} choice={choice} night={play.tonight}/>
+        <Reckoning
+          key={wording.describe(choice)}
+          choice={choice}
+          night={play.tonight}
+          pins={play.pins}
+        />
       } else if play.tonight.is_over and play.selected is none {
         <Morning night={play.tonight}/>
       } else {

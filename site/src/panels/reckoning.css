@@ -28,6 +28,21 @@ li {
 
 b { display: block }
 
+.pinned {
+  display: inline-flex;
+  align-items: center;
+  gap: 0.25rem;
+  padding: 0.05rem 0.35rem;
+  background: var(--ink);
+  color: white;
+  font: 700 0.7rem/1.4 var(--font-drafting);
+  letter-spacing: 0.12em;
+  text-transform: uppercase;
+}
+
+.pins-lost :global(svg) { margin-right: 0.25rem }
+#reckoning :global(svg) { fill: currentColor }
+
 .answers {
   display: grid;
   grid-template-columns: 1fr auto;

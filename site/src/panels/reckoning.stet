@@ -1,18 +1,22 @@
 // What a proposed choice would cost, shown before it's made.
+import icons { Icon }
 import ../play
+import ../rules/mittens { Row }
 import ../rules/night { Choice, Cost, Night }
+import ../rules/pins { Pins }
 import ../rules/planner
+import ../rules/standing
 import ../rules/week
 import ../story/memories
 import ./wording
 
 // With the panels stacked, the model may have been scrolled out of sight.
-fn accept(choice: Choice, night: Night) {
-  play.confirm(choice, night)
+fn accept(choice: Choice, night: Night, pins: Pins) {
+  play.confirm(choice, night, pins)
   Window.scroll_into_view("stage")
 }
 
-pub view Reckoning(choice: Choice, night: Night) {
+pub view Reckoning(choice: Choice, night: Night, pins: Pins) {
   live cost = night.cost(choice)
   live after = night.after([choice])
 
@@ -23,20 +27,30 @@ pub view Reckoning(choice: Choice, night: Night) {
     if not @cost.rows.is_empty() {
       <ul aria-label="What would be forgotten">
         for row in @cost.rows {
-          <li class="wool-{row.color.name}"><b>{row.memory}</b><q>{memories.telling(row)}</q></li>
+          <li class="wool-{row.color.name}">
+            if pins.has(row) {
+              <strong class="pinned"><Icon name={icons.pin}/>"Pinned "</strong>
+            }
+            <b>{row.memory}</b>
+            <q>{memories.telling(row)}</q>
+          </li>
         }
       </ul>
     }
-    if @after is some(after) { <Outlook night={after} cost={@cost}/> }
+    if @after is some(after) {
+      <Outlook before={night} night={after} cost={@cost} pins={pins}/>
+    }
     <div class="answers">
-      <AcceptButton choice={choice} night={night}/>
+      <AcceptButton choice={choice} night={night} pins={pins}/>
       <button on.click={play.decline()}>"Not yet"</button>
     </div>
   </div>
 }
 
-view AcceptButton(choice: Choice, night: Night) {
-  <button class="primary" on.click={accept(choice, night)}>{wording.confirmation(choice)}</button>
+view AcceptButton(choice: Choice, night: Night, pins: Pins) {
+  <button class="primary" on.click={accept(choice, night, pins)}>
+    {wording.confirmation(choice)}
+  </button>
 }
 
 view Caveat(choice: Choice, night: Night, cost: Cost) {
@@ -54,9 +68,28 @@ view Caveat(choice: Choice, night: Night, cost: Cost) {
   }
 }
 
-view Outlook(night: Night, cost: Cost) {
-  live is_hopeful = planner.best_plan(night, planner.rescues(night), play.pins) is not none
+// `night` is as the choice would leave it.
+view Outlook(before: Night, night: Night, cost: Cost, pins: Pins) {
+  live best = planner.best_plan(night, planner.rescues(night), pins)
+  live is_hopeful = @best is not none
 
+  if play.best_plan is some(had) and @best is some(left) {
+    <PinsLost
+      label="Out of reach after this"
+      rows={standing.put_out_of_reach(pins, before, had, night, left)}
+    />
+    <p id="ending-after">
+      if left.memories == had.memories {
+        "The best ending stays at {had.memories} memories."
+      } else {
+        "The best ending goes from {had.memories} to {left.memories} memories."
+      }
+    </p>
+  }
+  <PinsLost
+    label="Thrown out with the mittens"
+    rows={pins.rows.filter(row => night.wool.remembers(row) and cost.thrown_out.has(row.owner))}
+  />
   <p id="outlook" class.ominous={not @is_hopeful}>
     if night.singles().is_empty() {
       "All seven will be kept."
@@ -68,4 +101,10 @@ view Outlook(night: Night, cost: Cost) {
       "After this, there's no way to save all seven."
     }
   </p>
+}
+
+view PinsLost(label: Str, rows: List<Row>) {
+  if not rows.is_empty() {
+    <p class="pins-lost ominous"><Icon name={icons.pin}/>"{label}: {wording.quoted(rows)}."</p>
+  }
 }

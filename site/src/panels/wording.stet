@@ -1,5 +1,5 @@
 // How the page describes a choice and its cost.
-import ../rules/mittens { Mitten, twin_name }
+import ../rules/mittens { Mitten, Row, twin_name }
 import ../rules/night { Choice, Cost, Night }
 
 pub fn describe(choice: Choice) -> Text {
@@ -33,6 +33,9 @@ pub fn listed(items: [Text]) -> Text {
 }
 
 pub fn names(strays: [Mitten]) -> Text { listed(strays.map(mitten => "{mitten.title}")) }
+
+// A memory's name may have a comma of its own.
+pub fn quoted(rows: [Row]) -> Text { listed(rows.map(row => "“{row.memory}”")) }
 
 pub fn whereabouts(night: Night, mitten: Mitten) -> Text {
   match night.company_of(mitten) {

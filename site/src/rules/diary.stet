@@ -73,10 +73,11 @@ pub fn Diary.night(self) -> Night { @turns().last()?.after else Night(@day) }
 
 fn Diary.choices_made(self) -> List<Choice> { @turns().map(turn => turn.choice) }
 
-// `seen` is the night in which the player was shown the cost. If another tab has moved on since,
-// the choice might cost something else, so it isn't made.
-pub fn Diary.choose(edit self, choice: Choice, seen: Night) {
-  claim if old @night() == seen and seen.after([choice]) is not none {
+// The player was shown the cost in the night `seen`, and for `seen_pins`. If another tab has
+// changed either since, the choice might cost something else, so it isn't made.
+pub fn Diary.choose(edit self, choice: Choice, seen: Night, seen_pins: Pins) {
+  spec is_as_seen = old @night() == seen and old @pins_on(@day) == seen_pins
+  claim if is_as_seen and seen.after([choice]) is not none {
     @choices_on(@day) == old @choices_made() + [choice]
   } else {
     identical(self, old self)
@@ -85,7 +86,7 @@ pub fn Diary.choose(edit self, choice: Choice, seen: Night) {
   claim @day == old @day
     and every day: Day { day == @day or @choices_on(day) == old @choices_on(day) }
 
-  if @night() != seen { return }
+  if @night() != seen or @pins_on(@day) != seen_pins { return }
   after = seen.after([choice]) else return
   @choices[@day] = @choices_made() + [choice]
   if after.is_over and after.singles().is_empty() {

@@ -4,8 +4,8 @@ import ./solutions { solution }
 test "a choice isn't made if the night has changed since its cost was shown" {
   var diary = Diary {}
   dusk = diary.night()
-  diary.choose(:wait, dusk)
-  diary.choose(:wait, dusk)
+  diary.choose(:wait, dusk, Pins())
+  diary.choose(:wait, dusk, Pins())
   expect diary.night().hour == 1
 }
 
@@ -13,7 +13,7 @@ test "a save is played only as far as the rules allow, and goes on from there" {
   var diary = Diary {}
   diary.choices[:monday] = [:wait, :pair(:admiral, :fizz), :wait]
   expect diary.night().hour == 1
-  diary.choose(:give_up(:fizz, :red), diary.night())
+  diary.choose(:give_up(:fizz, :red), diary.night(), Pins())
   expect diary.choices_made() == [:wait, :give_up(:fizz, :red)]
 }
 
@@ -47,7 +47,7 @@ test "the diary agrees with a plain stack of nights for each day" (steps: Steps)
     match step {
       :choose(_) | :play_solution => for choice in choices_in(step, day) {
         var night = stack[stack.size - 1]
-        diary.choose(choice, night)
+        diary.choose(choice, night, Pins())
         if night.choose(choice) { stack.push(night) }
       }
       :take_back => {
@@ -73,7 +73,7 @@ test "the diary agrees with a plain stack of nights for each day" (steps: Steps)
 
 test "a night has up to seven pins, each of a memory that its mitten still has" {
   var diary = Diary()
-  diary.choose(:give_up(:admiral, :yellow), diary.night())
+  diary.choose(:give_up(:admiral, :yellow), diary.night(), Pins())
   for row in Row.all[..2] + Row.all { diary.change_pins(:add(row), :monday) }
   expect diary.pins_on(:monday).rows == [:tobias, :convoy, :battle, :swan, :puddle, :string, :mo]
 
@@ -86,7 +86,8 @@ test "a night has up to seven pins, each of a memory that its mitten still has" 
 test "pins are saved with their own night, and outlast taking back and starting over" {
   var diary = Diary()
   diary.change_pins(:add(:hospital), :monday)
-  for _ in 0..2 { diary.choose(:wait, diary.night()) }
+  for _ in 0..2 { diary.choose(:wait, diary.night(), diary.pins_on(:monday)) }
+  expect diary.night().hour == 2
   diary.take_back(diary.turns())
   diary.start_over(diary.turns())
   diary.turn_to(:tuesday)

@@ -48,7 +48,9 @@ pub fn Pins.change(edit self, change: PinChange, wool: Wool) {
 // How much it would hurt to lose some rows. Each pin outweighs all the later ones together.
 pub fn Pins.weight_of(self, lost: [Row]) -> Int {
   var weight = 0
-  for row in @rows { weight = 2 * weight + if lost.has(row) { 1 } else { 0 } }
+  for row in @rows {
+    weight = 2 * weight + if lost.has(row) { 1 } else { 0 }
+  }
 
   weight
 }

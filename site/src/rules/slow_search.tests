@@ -87,7 +87,9 @@ pub fn Search.new(night: Night) -> Search {
 fn remnants_in(fates: Fates) -> List<Way> {
   var ways = Set<Way>()
   for fate, times in fates {
-    for hours in times { ways.add(Way { pattern: mittens.pattern_of(fate.1), kept: fate.1, hours }) }
+    for hours in times {
+      ways.add(Way { pattern: mittens.pattern_of(fate.1), kept: fate.1, hours })
+    }
   }
 
   ways.keys().sorted_by(way => way.hours.total())
@@ -97,7 +99,9 @@ fn ways_to_knit(fates: Fates) -> Set<Way> {
   var ways = Set<Way>()
   for fate, times in fates {
     if fate.0 != :basket { continue }
-    for hours in times { ways.add(Way { pattern: mittens.pattern_of(fate.1), kept: fate.1, hours }) }
+    for hours in times {
+      ways.add(Way { pattern: mittens.pattern_of(fate.1), kept: fate.1, hours })
+    }
   }
 
   ways
@@ -110,7 +114,9 @@ fn ways_to_pair(first: Fates, second: Fates, left: Hours) -> Set<Way> {
     for other_fate, other_times in second {
       if other_fate.0 != fate.0 or mittens.pattern_of(other_fate.1) != pattern { continue }
       for hours in times.keys().flat_map(own => other_times.keys().map(other => own.plus(other))) {
-        if hours.fit_in(left) { ways.add(Way { pattern, kept: fate.1 + other_fate.1, hours }) }
+        if hours.fit_in(left) {
+          ways.add(Way { pattern, kept: fate.1 + other_fate.1, hours })
+        }
       }
     }
   }

@@ -1,6 +1,6 @@
 // What's to become of a pinned memory.
 import ./mittens { Mitten, Row }
-import ./night { Night }
+import ./night { Choice, Night }
 import ./pins { Pins }
 import ./planner { Plan, Rescue }
 
@@ -27,5 +27,44 @@ pub proof fn can_be_kept_is_true(row: Row, night: Night, options: [Rescue], pins
       and ending.wool.where_is(row) == :in_mitten
       and ending.memories_saved() == plan.memories
       and every mitten: Mitten { not ending.is_single(mitten) }
+  }
+}
+
+// The pins that can be kept in one night, and are out of reach in a later one.
+pub fn put_out_of_reach(
+  pins: Pins,
+  night: Night,
+  best: Plan?,
+  later: Night,
+  later_best: Plan?,
+) -> List<Row> {
+  claim every row: Row {
+    result.has(row)
+      == (pins.rows.has(row)
+        and standing_of(row, night, best) == :can_be_kept
+        and standing_of(row, later, later_best) == :out_of_reach)
+  }
+
+  pins.rows.filter(
+    row => standing_of(row, night, best) == :can_be_kept
+      and standing_of(row, later, later_best) == :out_of_reach
+  )
+}
+
+// No choice takes a pin by surprise. One that was safe or could be kept is still so afterward,
+// unless it's among the rows that the choice costs, or the pins that it puts out of reach.
+pub proof fn no_pin_is_lost_untold(
+  row: Row,
+  pins: Pins,
+  night: Night,
+  best: Plan?,
+  choice: Choice,
+  later_best: Plan?,
+) {
+  require pins.rows.has(row) and standing_of(row, night, best) is :safe | :can_be_kept
+  claim if night.after([choice]) is some(later) {
+    standing_of(row, later, later_best) is :safe | :can_be_kept
+      or night.cost(choice).rows.has(row)
+      or put_out_of_reach(pins, night, best, later, later_best).has(row)
   }
 }
