@@ -32,7 +32,10 @@ small {
   color: var(--pencil);
 }
 
-.waiting {
+.losses { color: var(--ink); font-weight: 700 }
+
+.waiting,
+.losses {
   grid-column: 1 / -1;
   margin-bottom: 0.25rem;
   text-align: right;

@@ -10,7 +10,9 @@ fn matches_for(mitten: Mitten) -> List<Rescue> {
     Mitten.all.filter(other => other != mitten).map(other => some(other))
   partners.push(none)
   partners
-    .filter_map(partner => planner.closest_match(play.tonight, play.rescues, mitten, partner))
+    .filter_map(
+      partner => planner.closest_match(play.tonight, play.rescues, mitten, partner, play.pins)
+    )
     .sorted_by(rescue => (-rescue.pattern.size, rescue.route.hours_on_clock(play.tonight)))
 }
 
@@ -36,6 +38,7 @@ pub view Matches(mitten: Mitten) {
           for i, color in rescue.pattern key i { <i class="wool-{color.name}"></i> }
         </span>
         <Figures rescue={rescue}/>
+        <Losses rescue={rescue}/>
       </li>
     }
   </ul>
@@ -55,6 +58,14 @@ view Figures(rescue: Rescue) {
   </small>
   if @waiting > 0 {
     <small class="waiting">"of which {@waiting.with_noun("is", "are")} waiting"</small>
+  }
+}
+
+view Losses(rescue: Rescue) {
+  live rows = play.pins.rows.filter(row => rescue.own_losses().has(row))
+
+  if not @rows.is_empty() {
+    <small class="losses">" Loses {wording.quoted(@rows)}"</small>
   }
 }
 

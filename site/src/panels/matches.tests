@@ -80,3 +80,42 @@ test "a pair that can be made at once is ready now" {
   helpers.give_up(tab, "Biscuit", "sky")
   expect tab.texts(css("#matches li")).first() == "Fizz 6 rows, ready now"
 }
+
+test "a match keeps the two mittens' pins if it can, and names those that it would unravel" {
+  tab = open_tab("/")
+  pick(tab, "Biscuit")
+  expect tab.texts(css("#matches li")).has("Gosling 4 rows, in 6 h")
+  helpers.pin(tab, [:mo])
+  expect tab.texts(css("#matches li")) == [
+    "Fizz 6 rows, in 2 h",
+    "Darn 6 rows, in 3 h",
+    "Eider 6 rows, in 7 h, of which 4 are waiting Loses “The name Mo”",
+    "A twin 5 rows, in 5 h",
+    "Admiral 4 rows, in 5 h",
+    "Cashmere 4 rows, in 5 h",
+    "Gosling 4 rows, in 8 h, of which 2 are waiting",
+  ]
+
+  // The partner's pins count too.
+  pick(tab, "Gosling")
+  expect tab.texts(css("#matches li")).has("Biscuit 4 rows, in 8 h, of which 2 are waiting")
+  pick(tab, "Eider")
+  expect tab.texts(css("#matches .losses")) == ["Loses “The name Mo”"]
+  pick(tab, "Biscuit")
+  expect tab.attribute(css("#matches li:last-child .swatch"), "aria-label")
+    == "yellow, yellow, red, navy"
+}
+
+test "only the knitter's pins count for a twin, and a forgotten pin isn't named" {
+  tab = open_tab("/")
+
+  // Gosling's twin needs pink yarn, and these are all the others' pink rows.
+  helpers.pin(tab, [:string, :ottilie, :ruth, :pillow, :ceiling])
+  pick(tab, "Gosling")
+  expect tab.texts(css("#matches li")).first() == "A twin 7 rows, in 4 h"
+  helpers.pin(tab, [:waving])
+  expect tab.texts(css("#matches li")).first() == "A twin 7 rows, in 4 h Loses “Waving bye-bye”"
+  cross(tab, "Gosling", "basket")
+  expect tab.texts(css("#matches li")).first() == "A twin 7 rows, in 3 h"
+  expect not helpers.mentions(tab, "Waving")
+}

@@ -82,35 +82,50 @@ fn quickest(candidates: [Rescue]) -> List<Rescue> {
   kept
 }
 
-// The closest has the most rows, then the fewest hours on the clock, then the least unravelling.
-fn Rescue.distance(self, night: Night) -> (Int, Int, Int) {
-  (-@pattern.size, @route.hours_on_clock(night), @route.hours())
+// What its own mittens unravel, which leaves out the yarn that others drop for a twin.
+pub fn Rescue.own_losses(self) -> List<Row> { @route.lost.filter(row => @saves(row.owner)) }
+
+// The closest keeps the dearest pins. Then it has the most rows, then the fewest hours on the
+// clock, then the least unravelling.
+fn Rescue.distance(self, night: Night, pins: Pins) -> (Int, Int, Int, Int) {
+  (pins.weight_of(@own_losses()), -@pattern.size, @route.hours_on_clock(night), @route.hours())
 }
 
 // `candidates` are in order, with the closest first. Dropping its yarn never brings one closer.
-fn closest_twin(night: Night, knitter: Mitten, candidates: [Rescue]) -> Rescue? {
+fn closest_twin(night: Night, knitter: Mitten, candidates: [Rescue], pins: Pins) -> Rescue? {
   if candidates.is_empty() { return none }
   donors = night.singles().filter(it => it != knitter).map(it => twin_yarn.drops(night, it))
   var found = List<Rescue>()
   for rescue in candidates {
-    if found.any(it => it.distance(night) <= rescue.distance(night)) { break }
+    if found.any(it => it.distance(night, pins) <= rescue.distance(night, pins)) { break }
     for route in twin_yarn.supplied(night, knitter, rescue.pattern, rescue.route, donors) {
       found.push(Rescue { ..rescue, route })
     }
   }
 
-  found.min_by(it => it.distance(night))
+  found.min_by(it => it.distance(night, pins))
+}
+
+fn Rescue.names_its_losses(self, night: Night, later: Night) -> Bool {
+  night.wool.rows(:in_mitten).all(row => @route.lost.has(row) != later.wool.remembers(row))
 }
 
 // The closest rescue of one mitten with another, or with the twin. A twin's route has the steps in
 // which others drop its yarn.
-pub fn closest_match(night: Night, options: [Rescue], mitten: Mitten, partner: Mitten?) -> Rescue? {
-  // A match can be made with the pattern and in the hours that it gives. The search isn't proved,
-  // so this holds because each match is played through before it's given out.
+pub fn closest_match(
+  night: Night,
+  options: [Rescue],
+  mitten: Mitten,
+  partner: Mitten?,
+  pins: Pins,
+) -> Rescue? {
+  // A match can be made with the pattern, the losses and the hours that it gives. The search isn't
+  // proved, so this holds because each match is played through before it's given out.
   claim if result is some(rescue) {
     night.after(rescue.route.choices(night)) is some(later)
       and later.hour == night.hour + rescue.route.hours_on_clock(night)
       and later.pattern(mitten) == rescue.pattern
+      and rescue.names_its_losses(night, later)
       and match partner {
         some(other) => later.refusal(:pair(mitten, other)) is none
         none => later.refusal(:knit_twin(mitten)) is none
@@ -122,9 +137,9 @@ pub fn closest_match(night: Night, options: [Rescue], mitten: Mitten, partner: M
       it => it.saves(mitten)
         and if partner is some(other) { it.saves(other) } else { it.partner is none }
     )
-    .sorted_by(it => it.distance(night))
+    .sorted_by(it => it.distance(night, pins))
   rescue: Rescue = if partner is none {
-    try closest_twin(night, mitten, candidates)
+    try closest_twin(night, mitten, candidates, pins)
   } else {
     try candidates.first()
   }
@@ -133,6 +148,7 @@ pub fn closest_match(night: Night, options: [Rescue], mitten: Mitten, partner: M
   later = night.after(rescue.route.choices(night)) else panic("the rules refused the match")
   is_as_promised = later.hour == night.hour + rescue.route.hours_on_clock(night)
     and later.pattern(mitten) == rescue.pattern
+    and rescue.names_its_losses(night, later)
     and later.refusal(pairing) is none
   if not is_as_promised { panic("the match doesn't end as it promised") }
   rescue

@@ -117,7 +117,7 @@ fn expect_no_closer_match_in_two_hours(night: Night) {
     for other in Mitten.all[i..] {
       choice: Choice = if other == mitten { :knit_twin(mitten) } else { :pair(mitten, other) }
       most_rows = least.keys().filter(it => it.0 == choice).map(it => it.1).max()
-      closest = search.closest_match(mitten, other)
+      closest = search.closest_match(mitten, other, []).map(((score, time)) => (score.1, time))
       if closest is some((rows, (hours, _))) and 2 < hours <= night.hours_left() {
         expect rows > (most_rows else 0)
       } else {
@@ -171,10 +171,13 @@ fn checked_plan(night: Night, pins: Pins = Pins()) -> Plan? {
   expect_no_way_is_lost(options, search)
   for i, mitten in Mitten.all {
     for other in Mitten.all[i..] {
-      rescue = closest_match(night, options, mitten, if other == mitten { none } else { other })
-      expect rescue.map(
-        it => (Int(it.pattern.size), (it.route.hours_on_clock(night), it.route.hours()))
-      ) == search.closest_match(mitten, other)
+      partner: Mitten? = if other == mitten { none } else { other }
+      expect closest_match(night, options, mitten, partner, pins).map(it => {
+        kept = pins.rows.map(
+          row => it.saves(row.owner) and night.wool.remembers(row) and not it.own_losses().has(row)
+        )
+        ((kept, Int(it.pattern.size)), (it.route.hours_on_clock(night), it.route.hours()))
+      }) == search.closest_match(mitten, other, pins.rows)
     }
   }
 
@@ -236,6 +239,14 @@ test "with pins, the planner agrees with the slow search at every hour of a wayw
   }
 }
 
+test "with most of one mitten's rows pinned, the planner agrees with the slow search" {
+  set_time_limit(120s)
+  mitten = each(Mitten.all)
+  var rows = Row.all.filter(row => row.owner == mitten), dice = random.new(u64(Int(mitten)))
+  dice.shuffle(edit rows)
+  _ = checked_plan(Night(Day.all[Int(mitten) % 5]), pins: pinned(rows))
+}
+
 test "the dearest pin is kept first, whatever that costs the others" {
   names: List<Row> = [:tobias, :mo, :ottilie, :ruth, :ines, :kofi, :bea]
   cases: List<(Day, List<Row>, List<Row>, Int)> = [
@@ -268,10 +279,10 @@ test "with pins, every suggestion keeps to the ending that was first promised" {
 test "the closest match is the longest pattern that both can reach, in the fewest hours" {
   night = Night(:monday)
   options = rescues(night)
-  rescue = closest_match(night, options, :fizz, :biscuit) else panic("they can't match")
+  rescue = closest_match(night, options, :fizz, :biscuit, Pins()) else panic("they can't match")
   expect rescue.pattern == [:yellow, :yellow, :red, :navy, :navy, :green]
   expect rescue.route.hours() == 2
-  expect closest_match(night, options, :gosling, none)?.pattern.size == 7
+  expect closest_match(night, options, :gosling, none, Pins())?.pattern.size == 7
 }
 
 test "following the suggestions ends as well as promised, even after a choice of one's own" {

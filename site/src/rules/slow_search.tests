@@ -132,17 +132,20 @@ fn Search.time_for(self, spent: Hours) -> Time {
   (if spent.cold == 0 { spent.hot } else { @left.hot + spent.cold }, spent.total())
 }
 
-// The most rows that two mittens can match in, and the least time that that takes.
-pub fn Search.closest_match(self, first: Mitten, second: Mitten) -> (Int, Time)? {
+fn Way.score(self, pins: [Row]) -> Score { (pins.map(row => @kept.has(row)), @pattern.size) }
+
+// The best that two mittens can match in, by their own pins and then by rows, and the least time
+// that that takes. Another mitten's pin is never in a way, so it makes no difference.
+pub fn Search.closest_match(self, first: Mitten, second: Mitten, pins: [Row]) -> (Score, Time)? {
   ways = (try @ways.get((first, second))).keys().sorted_by(way => @time_for(way.hours))
-  for rows in reverse 0..=mittens.rows_each {
+  for score in Set.of(ways.map(way => way.score(pins))).keys().sorted().reversed() {
     var least: Time? = none
-    for way in ways.filter(it => it.pattern.size == rows) {
+    for way in ways.filter(it => it.score(pins) == score) {
       yarn: List<Color> = if first == second { way.pattern } else { [] }
       @drop_yarn(yarn, [(first, way)], way.hours, edit least)
     }
 
-    if least is some(time) { return (rows, time) }
+    if least is some(time) { return (score, time) }
   }
 
   none
