@@ -30,7 +30,8 @@ view Page() {
       <Model/>
       <Elevations/>
       <Desk/>
-      <Pinned/>
+      // The morning's report lists the pins itself.
+      if not play.shows_morning { <Pinned/> }
       <Talk/>
     </tabs.Panel>
     <keys.Help/>

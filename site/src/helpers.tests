@@ -20,9 +20,12 @@ pub fn elevation(tab: BrowserTab, name: Str) -> Text {
 }
 
 // Saves a night of these choices, as another tab would, and the page turns to it.
-pub fn resume(tab: BrowserTab, day: Day, choices: List<Choice>) {
-  save = `{"day":"DAY","choices":[["DAY",CHOICES]],"records":[]}`.replace("DAY", day.name)
-  tab.store(:local, "diary", save.replace("CHOICES", json.encode(choices)))
+pub fn resume(tab: BrowserTab, day: Day, choices: List<Choice>, pins: List<Row> = []) {
+  save = `{"day":"DAY","choices":[["DAY",CHOICES]],"records":[],"pins":[["DAY",{"rows":PINS}]]}`
+    .replace("DAY", day.name)
+    .replace("CHOICES", json.encode(choices))
+    .replace("PINS", json.encode(pins))
+  tab.store(:local, "diary", save)
   expect tab.count(css(".scene")) == choices.size + 1
 }
 

@@ -26,6 +26,8 @@ pub var refused_pin: Row? = none
 // The choice that the pointer is resting on.
 var glimpsed: Choice? = none
 
+pub live shows_morning = @tonight.is_over and @selected is none
+
 pub live considered = @proposal else @glimpsed
 
 pub live at_stake: List<Row> = if @considered is some(choice) {

@@ -18,7 +18,7 @@ pub view Desk() {
           night={play.tonight}
           pins={play.pins}
         />
-      } else if play.tonight.is_over and play.selected is none {
+      } else if play.shows_morning {
         <Morning night={play.tonight}/>
       } else {
         if play.best_plan is none and not play.tonight.is_over {

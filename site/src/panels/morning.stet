@@ -4,8 +4,10 @@ import ../play
 import ../rules/mittens { Mitten, Row, twin_name }
 import ../rules/night { Night }
 import ../rules/solutions
+import ../rules/standing
 import ../rules/week { Day }
 import ../story/hours
+import ./pinned { PinList }
 import ./wording
 
 pub view Morning(night: Night) {
@@ -31,6 +33,7 @@ pub view Morning(night: Night) {
         }
       }
     </div>
+    <PinList/>
     <Score night={night}/>
     if night.singles().is_empty() and Day.all.get(Int(night.day) + 1) is some(next) {
       <button class="primary" on.click={play.turn_to(next)}>"On to {next.title} night"</button>
@@ -62,6 +65,14 @@ view Score(night: Night) {
     "{@kept} of {Row.all.size} memories came through, with {@names} of the 7 children's names. "
     if not night.singles().is_empty() {
       "There is a way to save everyone."
+    } else if not play.pins.rows.is_empty() {
+      match standing.verdict_on(night, play.pins) {
+        :best => "No ending from dusk was better for these pins."
+        :fewer_memories(
+          best
+        ) => "An ending from dusk was better for these pins: it kept the same ones, with {best} memories."
+        :worse_pins => "An ending from dusk was better for these pins."
+      }
     } else if @kept < @most {
       "It can be done with {@most} kept."
     } else {

@@ -1,5 +1,7 @@
 import test_tabs { BrowserTab, css, open_tab, role }
-import ../helpers { cross, elevation, end_night, give_up, pair, wait_hours }
+import ../helpers { cross, elevation, end_night, give_up, pair, pin, standings, wait_hours }
+import ../rules/mittens { Row }
+import ../rules/solutions { solution }
 
 with test_tabs
 
@@ -113,4 +115,86 @@ test "the eighth is never knitted once morning comes, unless that's taken back" 
   expect tab.texts(caption) == ["never knitted"]
   tab.click("Take back")
   expect tab.texts(caption) == ["not yet knitted"]
+}
+
+test "following Suggest on Wednesday keeps the hand at the hospital, for one row" {
+  set_time_limit(120s)
+  tab = open_tab("/")
+  tab.click("Wed")
+  pin(tab, [:hospital])
+  while tab.count(css("#morning")) == 0 {
+    expect helpers.best_ending(tab) == 37
+    tab.click("Suggest")
+    tab.click(css("#reckoning .primary"))
+  }
+
+  expect tab.is_visible("All seven were kept.")
+  expect tab.texts(css("#morning .name")) == ["The hand at the hospital"]
+  expect standings(tab) == ["came through"] and tab.texts(role(:tab))[2] == "Wed 37"
+  score = tab.texts(css("#score"))[0]
+  expect score.starts_with("37 of 56 memories")
+    and score.ends_with("names. No ending from dusk was better for these pins.")
+
+  tab.click("Remove pin 1, The hand at the hospital")
+  expect tab.texts(css("#score"))[0].ends_with("names. It can be done with 38 kept.")
+}
+
+test "the morning says so if an ending was better for the pins, and the record ignores them" {
+  tab = open_tab("/")
+  helpers.resume(tab, :wednesday, solution(:wednesday), pins: [:hospital])
+  end_night(tab)
+  expect tab.texts(css("#score"))[0].ends_with(". An ending from dusk was better for these pins.")
+  expect standings(tab) == ["forgotten"] and not helpers.mentions(tab, "hospital")
+  expect tab.texts(role(:tab))[2] == "Wed 38"
+}
+
+test "an ending with the same pins and more memories is better, and a pin out of reach isn't" {
+  set_time_limit(120s)
+  tab = open_tab("/")
+  pin(tab, [:sledding])
+  pair_six_on_monday(tab)
+  save_admiral(tab, ["basket"])
+  expect tab.texts(css("#score"))[0].ends_with(
+    ". An ending from dusk was better for these pins: it kept the same ones, with 41 memories."
+  )
+
+  // On Friday no ending keeps Ines as well as Tobias, Mo and Ottilie.
+  helpers.resume(tab, :friday, [], pins: [:tobias, :mo, :ottilie, :ines])
+  while tab.count(css("#morning")) == 0 {
+    for key in ["s", "tab", "enter"] { tab.press(key) }
+  }
+
+  expect standings(tab) == ["came through", "came through", "came through", "forgotten"]
+  expect tab.texts(css("#score"))[0].ends_with(". No ending from dusk was better for these pins.")
+}
+
+test "three pins come through, are thrown out and are forgotten, and all return at dusk" {
+  set_time_limit(120s)
+  tab = open_tab("/")
+  rows: List<Row> = [:sledding, :hospital, :sandwich]
+  pin(tab, rows)
+  cross(tab, "Fizz", "sill")
+  give_up(tab, "Biscuit", "sky")
+  pair(tab, "Biscuit and Fizz")
+  expect standings(tab) == ["safe", "can be kept", "forgotten"] and helpers.best_ending(tab) == 41
+  wait_hours(tab, 10)
+  expect standings(tab) == ["safe", "out of reach", "forgotten"]
+  expect tab.texts(css("#best-ending")) == ["No ending saves all seven now."]
+  end_night(tab)
+  fates: List<Text> = ["came through", "thrown out", "forgotten"]
+  expect tab.texts(css("#morning .standing")) == fates and standings(tab) == fates
+  expect tab.texts(css("#score"))[0].ends_with("There is a way to save everyone.")
+  helpers.pick(tab, "Eider")
+  expect standings(tab) == fates
+
+  tab.reload()
+  expect tab.texts(css("#pins .name"))
+    == ["The sledding day", "The hand at the hospital", "Something of Biscuit's"]
+  tab.click("Tue")
+  expect standings(tab) == []
+  tab.click("Mon")
+  tab.click("Start over")
+  tab.click("Begin again")
+  expect tab.texts(css("#pins .name")) == rows.map(row => "{row.memory}")
+  expect standings(tab) == ["can be kept"; 3] and helpers.best_ending(tab) == 38
 }

@@ -4,11 +4,13 @@ import ../play
 import ../rules/mittens { Row }
 import ../rules/standing { Standing, standing_of }
 
-table label(standing: Standing) -> Str {
-  :safe         => "safe"
-  :can_be_kept  => "can be kept"
-  :out_of_reach => "out of reach"
-  :forgotten    => "forgotten"
+table label(standing: Standing, is_morning: Bool) -> Str {
+  :safe         | false => "safe"
+  :safe         | true  => "came through"
+  :can_be_kept  | _     => "can be kept"
+  :out_of_reach | false => "out of reach"
+  :out_of_reach | true  => "thrown out"
+  :forgotten    | _     => "forgotten"
 }
 
 pub view Pinned() {
@@ -22,17 +24,18 @@ pub view Pinned() {
     </p>
     if play.pins.rows.is_empty() {
       <p class="muted">"Pin a memory in a mitten's list to put it first."</p>
-    } else {
-      <h2>"Pins, dearest first"</h2>
-      <PinList/>
     }
+    <PinList/>
   </section>
 }
 
-view PinList() {
-  <ol id="pins">
-    for i, row in play.pins.rows key row { <Pin row={row} place={i + 1}/> }
-  </ol>
+pub view PinList() {
+  if not play.pins.rows.is_empty() {
+    <h3>"Pins, dearest first"</h3>
+    <ol id="pins">
+      for i, row in play.pins.rows key row { <Pin row={row} place={i + 1}/> }
+    </ol>
+  }
 }
 
 view Pin(row: Row, place: Int) {
@@ -48,7 +51,7 @@ view Pin(row: Row, place: Int) {
       <span class="name">{@name}</span>
       <small>
         if @standing != :forgotten { "{row.owner.title} · " }
-        <b class="standing">{label(@standing)}</b>
+        <b class="standing">{label(@standing, play.tonight.is_over)}</b>
       </small>
     </span>
     if place > 1 {

@@ -30,6 +30,19 @@ pub proof fn can_be_kept_is_true(row: Row, night: Night, options: [Rescue], pins
   }
 }
 
+// How an ending that saved all seven compares with the best from dusk.
+pub type Verdict = best | fewer_memories(best: Int) | worse_pins
+
+pub fn verdict_on(ending: Night, pins: Pins) -> Verdict {
+  dusk = Night(ending.day)
+  best = planner.best_plan(dusk, planner.rescues(dusk), pins) else panic("every night can be won")
+  if pins.rows.any(row => ending.wool.remembers(row) != best.ending.wool.remembers(row)) {
+    return :worse_pins
+  }
+
+  if ending.memories_saved() < best.memories { :fewer_memories(best.memories) } else { :best }
+}
+
 // The pins that can be kept in one night, and are out of reach in a later one.
 pub fn put_out_of_reach(
   pins: Pins,
