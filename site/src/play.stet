@@ -144,7 +144,7 @@ pub action start_over() {
   seen = @turns
   is_sure = await dialog.confirm(
     "Begin {@tonight.day.title} night again?",
-    detail: "Tonight's choices will be gone. Your best ending is kept.",
+    detail: "Tonight's choices will be gone. Your pins and your best ending are kept.",
     accept: "Begin again",
   )
 

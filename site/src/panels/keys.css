@@ -7,3 +7,5 @@
   gap: 2rem;
   outline: none;
 }
+
+.about-pins { grid-column: 1 / -1 }

@@ -47,12 +47,40 @@ pub view Help() {
         <div class="leaf">
           <Notes day={play.tonight.day}/>
           <p>
-            "A number beside a night is your best ending: the most memories kept with all seven saved."
+            "A number beside a night is the most memories kept with all seven saved, whatever you pinned."
           </p>
         </div>
         <shortcuts.Sheet commands={commands}/>
+        <AboutPins/>
       </div>
       <footer><button on.click={@shows_help = false}>"Close"</button></footer>
     </dialog.Dialog>
   }
+}
+
+view AboutPins() {
+  <div class="about-pins leaf">
+    <h3>"Pins"</h3>
+    <p>
+      "Press a memory in a mitten's list to "
+      <b>"pin"</b>
+      " it. A night has up to seven pins, dearest first, and any can be moved up or removed. Pinning takes no time and forbids nothing."
+    </p>
+    <p>
+      "The "
+      <b>"best ending"</b>
+      " saves all seven. It keeps your first pin if it can, then the second, and so on, and then the most memories. Suggest leads there. Yarn in the twin keeps no memory."
+    </p>
+    <p>
+      "A pin is "
+      <b>"safe"</b>
+      " once its mitten is paired or has the twin. Until then it "
+      <b>"can be kept"</b>
+      " if the best ending keeps it, and is "
+      <b>"out of reach"</b>
+      " if not. Once unravelled, it's "
+      <b>"forgotten"</b>
+      ". A choice's cost tells you first."
+    </p>
+  </div>
 }

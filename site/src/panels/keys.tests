@@ -45,6 +45,14 @@ test "the keyboard can find out what the number beside a night means" {
   expect tab.has_text(role(:dialog), "most memories kept with all seven saved")
 }
 
+test "the help explains pins, the best ending and each way that a pin can stand" {
+  tab = open_tab("/")
+  tab.press("?")
+  expect tab.texts(css(".about-pins b"))
+    == ["pin", "best ending", "safe", "can be kept", "out of reach", "forgotten"]
+  expect tab.has_text(role(:dialog), "up to seven pins, dearest first")
+}
+
 test "all through a night, whatever a tooltip says is in How to play too" {
   set_time_limit(120s)
   tab = open_tab("/")
