@@ -48,3 +48,15 @@ text.place {
   font-weight: 700;
   scale: 1.3;
 }
+
+/* On a phone, either way up, the model is drawn at about a third of its size. */
+@media (max-width: 560px), (max-width: 1080px) and (max-height: 480px) {
+  .line { stroke-width: 2.2 }
+  .line.open { stroke-width: 3.6 }
+  .line.considered { stroke-width: 6 }
+  .length ellipse { scale: 1.9 }
+  .length.open ellipse { scale: 1.48 }
+
+  .length text,
+  .length.open text { scale: 2.4 }
+}

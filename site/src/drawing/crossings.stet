@@ -3,7 +3,8 @@ import ../play
 import ../rules/night { Choice }
 import ../rules/room { Crossing, Place }
 import ../rules/week
-import ./projection { line_through, perch, project }
+import ./lettering { Patch }
+import ./projection { Point, line_through, perch, project }
 
 // The choice that would take the picked mitten along this crossing, if it can go.
 fn choice_for(crossing: Crossing) -> Choice? {
@@ -26,6 +27,8 @@ pub view CrossingLines() {
   }
 }
 
+pub const radiator_label = Patch { middle: project(345, 27, 54), width: 136.0, height: 30.0 }
+
 pub view PlaceNames() {
   for place in Place.all {
     <text class="place" transform="translate({perch(place).moved(0, 24).text()})">
@@ -33,7 +36,7 @@ pub view PlaceNames() {
     </text>
   }
   <text class="place" transform="translate({projection.bin.moved(0, 34).text()})">"bin"</text>
-  <g id="radiator-label" transform="translate({project(345, 27, 54).text()}) skewY(11.9)">
+  <g id="radiator-label" transform="translate({radiator_label.middle.text()}) skewY(11.9)">
     <rect x="-68" y="-12" width="136" height="17"/>
     <text class="note" y="1">
       if play.tonight.is_radiator_hot() {
@@ -60,7 +63,7 @@ view Length(crossing: Crossing) {
     class="length"
     role="presentation"
     class.open={@choice is not none}
-    transform="translate({perch(crossing.from).toward(perch(crossing.to), label_share(crossing)).text()})"
+    transform="translate({label_point(crossing).text()})"
     on.click={if @choice is some(choice) { play.propose(choice) }}
     on.pointerenter={play.glimpse(@choice)}
     on.pointerleave={play.glimpse(none)}
@@ -71,6 +74,17 @@ view Length(crossing: Crossing) {
     </text>
   </g>
 }
+
+fn label_point(crossing: Crossing) -> Point {
+  perch(crossing.from).toward(perch(crossing.to), label_share(crossing))
+}
+
+// The most that each number takes up on a phone, as crossings.css draws it.
+pub const large_labels: List<Patch> = room.crossings.map(it => Patch {
+  middle: label_point(it),
+  width: if it.is_over_radiator { 72.0 } else { 48.0 },
+  height: 48.0,
+})
 
 // A label is halfway along its line, unless a mitten would be standing in front of it there.
 fn label_share(crossing: Crossing) -> F64 {

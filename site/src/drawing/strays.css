@@ -14,7 +14,10 @@
 .left-hand .body { rotate: 5deg; scale: -1 1 }
 .binned .body { rotate: 14deg; scale: 0.6 }
 .binned:nth-child(odd) .body { rotate: -14deg }
-.binned .tag, .binned .shadow { opacity: 0 }
+.binned .tag, .binned .leader, .binned .shadow { opacity: 0 }
+
+.tag { translate: var(--above) }
+.leader { display: none }
 
 .tag rect {
   fill: white;
@@ -25,6 +28,21 @@
 .stray .tag text { font: italic 17px var(--font-heading) }
 .picked .tag rect { fill: var(--ink); stroke: white }
 .picked .tag text { fill: white }
+
+/* On a phone, either way up, a name is drawn large, wherever lettering.stet found room for it. */
+@media (max-width: 560px), (max-width: 1080px) and (max-height: 480px) {
+  .tag {
+    translate: var(--aside);
+    scale: 1.9;
+  }
+
+  .leader {
+    display: inline;
+    stroke: var(--ink);
+    stroke-width: 3;
+    pointer-events: none;
+  }
+}
 
 @keyframes sway {
   0%, 100% { transform: rotate(-3deg) }
