@@ -122,6 +122,8 @@ pub fn Diary.change_pins(edit self, change: PinChange, seen: Day) {
   // A night is worked out from its day and its choices, so the wool and the clock stay as they
   // were.
   claim identical(self, Diary { ..old self, pins: @pins })
+  claim every day: Day { @choices_on(day) == old @choices_on(day) }
+  claim @night() == old @night()
   claim every day: Day {
     (day == seen and day == @day) or @pins_on(day) == old @pins_on(day)
   }

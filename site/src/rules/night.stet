@@ -353,6 +353,13 @@ pub fn Night.choose(edit self, choice: Choice) -> Bool {
 // The night after some choices, or none if one of them is refused.
 pub fn Night.after(self, choices: [Choice]) -> Night? {
   claim if choices is [choice] { (result is none) == (@refusal(choice) is not none) }
+  claim if choices is [choice] and result is some(later) {
+    every row: Row {
+      later.wool.remembers(row) == (@wool.remembers(row) and not @cost(choice).rows.has(row))
+        and (@is_single(row.owner) or not later.is_single(row.owner))
+    }
+  }
+
   claim if result is some(later) {
     later.day == @day and every row: Row { @wool.remembers(row) or not later.wool.remembers(row) }
   }
