@@ -191,7 +191,9 @@ test "at any width, nothing spills out of its panel, its button or its elevation
 
   // These are dusk with a mitten in hand, a cost on show, and the morning.
   (count, key) = each((0, "d"), (10, "s"), (15, "escape"))
-  helpers.resume(tab, :monday, (solution(:monday) + [:end_night])[..count])
+  helpers.resume(tab, :monday, (solution(:monday) + [:end_night])[..count], pins: [
+    :rude_word, :battle, :first_days, :party, :greenhouse, :waiting_room, :snowflake,
+  ])
   tab.press(key)
 
   // Each layout is at its tightest just after it takes over from the one before.

@@ -24,7 +24,8 @@ table leading_to(stage: Stage) -> List<Choice> {
 type Desk = clear | mitten_in_hand | cost_on_show
 
 fn set_up(tab: BrowserTab, stage: Stage, desk: Desk) {
-  resume(tab, :monday, leading_to(stage))
+  // The pins bring their own buttons.
+  resume(tab, :monday, leading_to(stage), pins: [:sandwich, :hospital])
   for _ in 0..3 { tab.press("escape") }
 
   match desk {

@@ -1,5 +1,5 @@
 // These measure the page, to see that what was picked or proposed can be seen.
-import test_tabs { BoundingBox, BrowserTab, css, open_tab, wait }
+import test_tabs { BoundingBox, BrowserTab, becomes_true, css, open_tab, wait }
 import ../helpers
 
 with test_tabs
@@ -132,4 +132,40 @@ test "on a phone, accepting a cost goes back to the model" {
   tab.resize(390, 800)
   helpers.give_up(tab, "Darn", "yellow")
   expect is_in_view(tab, "#stage", "main", 800)
+}
+
+test "on a phone, pins can be tapped in and put in order, and what they're told can be seen" {
+  set_time_limit(120s)
+  tab = open_tab("/")
+  tab.resize(390, 800)
+  helpers.resume(tab, :friday, [], pins: [:tobias, :mo, :ottilie, :bea, :rude_word, :on_purpose])
+  tab.tap(css("#elevation-cashmere"))
+  for label in ["Pin Rescuing the worms", "Pin The tissue paper"] {
+    wait(1s)
+    tab.tap(label)
+  }
+
+  expect tab.count(css("#pin-refused")) == 1 and is_in_view(tab, "#pin-refused", "main", 800)
+  expect tab.bounding_boxes(css("#in-hand .pin, #pins button"))
+    .all(box => box.height >= 24.0 and box.width >= 24.0)
+  tab.tap("Move up pin 7, Rescuing the worms")
+  expect tab.texts(css("#pins .name"))[5] == "Rescuing the worms"
+  expect not tab.overflows_horizontally(css("html"))
+
+  // This is the tallest kind of card, with three rows that are all pinned.
+  helpers.resume(tab, :monday, [], pins: [:party, :cement, :goalpost, :kofi, :hospital])
+  tab.press("b")
+  tab.tap("Cross to the stool")
+  expect tab.count(css("#reckoning .pinned")) == 3
+  expect is_in_view(tab, "#proposal, #reckoning :is(li, p, button)", "#reckoning", 800)
+}
+
+test "on a large screen, the latest scene stays in view as pins take room from the conversation" {
+  set_time_limit(120s)
+  tab = open_tab("/")
+  tab.resize(1440, 900)
+  helpers.wait_hours(tab, 3)
+  helpers.pin(tab, [:ines, :waiting_room, :pillow, :hospital, :good_news, :snowflake, :cocoa])
+  expect becomes_true(5s, () => is_in_view(tab, ".scene:last-child h2", "#talk", 900))
+  expect is_in_view(tab, "#best-ending, #pins li", "#pinned", 900)
 }

@@ -32,7 +32,8 @@ pub view Pinned() {
 pub view PinList() {
   if not play.pins.rows.is_empty() {
     <h3>"Pins, dearest first"</h3>
-    <ol id="pins">
+    // This takes the focus from a button that goes, when its pin is removed or reaches the top.
+    <ol id="pins" tabindex="-1">
       for i, row in play.pins.rows key row { <Pin row={row} place={i + 1}/> }
     </ol>
   }
@@ -44,8 +45,7 @@ view Pin(row: Row, place: Int) {
   // Nothing else here may say which row this is.
   live name = if @standing == :forgotten { "Something of {row.owner.title}'s" } else { row.memory }
 
-  // This takes the focus when its pin reaches the top, and so loses its button.
-  <li class="is-{@standing.name}" tabindex="-1">
+  <li class="is-{@standing.name}">
     <span class="place">"{place}"</span>
     <span class="words">
       <span class="name">{@name}</span>

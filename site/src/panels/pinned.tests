@@ -69,11 +69,11 @@ test "the keyboard keeps its place as a pin is moved up and removed" {
   tab.press_in("Move up pin 3, Cocoa from the machine", "enter")
   expect tab.is_focused("Move up pin 2, Cocoa from the machine")
   tab.press("enter")
-  expect names(tab)[0] == "Cocoa from the machine" and tab.is_focused(css("#pins li:first-child"))
+  expect names(tab)[0] == "Cocoa from the machine" and tab.is_focused(css("#pins"))
   tab.press("tab")
   tab.press("enter")
   expect names(tab) == ["The name Ines", "Nights under the pillow"]
-  expect tab.is_focused(css("#pinned"))
+  expect tab.is_focused(css("#pins"))
 }
 
 test "tabs share the pins, and one that has fallen behind loses none of another's" {

@@ -40,6 +40,7 @@ b { display: block }
   text-transform: uppercase;
 }
 
+#ending-after { margin: 0 }
 .pins-lost :global(svg) { margin-right: 0.25rem }
 #reckoning :global(svg) { fill: currentColor }
 

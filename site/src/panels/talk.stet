@@ -11,7 +11,8 @@ pub view Talk() {
 
   // A scene is read from its top, so the panel scrolls to there and not to its very end.
   task show_latest_scene {
-    restart on play.tonight
+    // A new pin takes room from this panel, which could push the scene out of sight.
+    restart on play.tonight, play.pins.rows.size
 
     await next_draw()
     if Window.matches_media("(max-width: 1080px)") {

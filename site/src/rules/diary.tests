@@ -104,3 +104,14 @@ test "a save from before there were pins opens with none" {
   expect diary.night().hour == 1 and diary.records.get(:monday) == 41
   expect Day.all.all(day => diary.pins_on(day).rows.is_empty())
 }
+
+test "a save can't hold an eighth pin, or one memory twice" {
+  cases: List<(List<Row>, Bool)> = [
+    (Row.all[..7], true),
+    (Row.all[..8], false),
+    ([:mo, :bea, :mo], false),
+  ]
+  (rows, is_read) = each(cases)
+  save = `{"pins":[["monday",{"rows":ROWS}]]}`.replace("ROWS", json.encode(rows))
+  expect (json.try_decode<Diary>(save) is not none) == is_read
+}
