@@ -28,8 +28,14 @@ pub type Diary {
     }
   }
   // Playing, taking back and starting over leave the pins alone.
-  claim every method except [change_pins] {
+  claim every method except [change_pins, use_earlier_pins] {
     every day: Day { @pins_on(day) == old @pins_on(day) }
+  }
+  // A night that has pins only ever loses one, or their order, by the player's own change to them.
+  claim every method except [change_pins] {
+    every day: Day {
+      old @pins_on(day).rows.is_empty() or @pins_on(day) == old @pins_on(day)
+    }
   }
 
 pub Diary is Json
@@ -132,4 +138,41 @@ pub fn Diary.change_pins(edit self, change: PinChange, seen: Day) {
   var changed = @pins_on(@day)
   changed.change(change, @night().wool)
   @pins[@day] = changed
+}
+
+pub data EarlierPins { day: Day, pins: Pins }
+
+// What's on offer while tonight has no pins: those of the nearest earlier night that has any.
+pub fn Diary.earlier_pins(self) -> EarlierPins? {
+  spec has_any = any day: Day { Int(day) < Int(@day) and not @pins_on(day).rows.is_empty() }
+  claim (result is not none)
+    == (has_any and @pins_on(@day).rows.is_empty() and not @night().is_over)
+  claim if result is some(offer) {
+    Int(offer.day) < Int(@day)
+      and offer.pins == @pins_on(offer.day)
+      and not offer.pins.rows.is_empty()
+      and every day: Day {
+        if Int(offer.day) < Int(day) < Int(@day) { @pins_on(day).rows.is_empty() }
+      }
+  }
+
+  if not @pins_on(@day).rows.is_empty() or @night().is_over { return none }
+  nearest = try Day.all[..Int(@day)].last_where(day => not @pins_on(day).rows.is_empty())
+  EarlierPins { day: nearest, pins: @pins_on(nearest) }
+}
+
+// The player was shown `offer` on the night `seen`. If another tab has changed either since, they'd
+// get pins that they didn't ask for, so this does nothing.
+pub fn Diary.use_earlier_pins(edit self, offer: EarlierPins, seen: Day) {
+  claim if old @day == seen and old @earlier_pins() == offer {
+    @pins_on(seen).rows == offer.pins.rows and @earlier_pins() is none
+  } else {
+    identical(self, old self)
+  }
+
+  claim identical(self, Diary { ..old self, pins: @pins })
+  claim @night() == old @night()
+  claim every day: Day { day == @day or @pins_on(day) == old @pins_on(day) }
+
+  if @day == seen and @earlier_pins() == offer { @pins[@day] = offer.pins }
 }

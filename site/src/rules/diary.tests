@@ -115,3 +115,67 @@ test "a save can't hold an eighth pin, or one memory twice" {
   save = `{"pins":[["monday",{"rows":ROWS}]]}`.replace("ROWS", json.encode(rows))
   expect (json.try_decode<Diary>(save) is not none) == is_read
 }
+
+fn pin_on(edit diary: Diary, day: Day, rows: [Row]) {
+  diary.turn_to(day)
+  for row in rows { diary.change_pins(:add(row), day) }
+}
+
+test "a night with no pins is offered those of the nearest earlier night that has any" {
+  // Each bit says whether a night has pins, so this tries every such week.
+  bits = each(0..32)
+  var diary = Diary(), latest: (Day, List<Row>)? = none
+  for i, day in Day.all {
+    if (bits >> i) & 1 == 1 { pin_on(edit diary, day, [Row.all[9 + i], Row.all[i]]) }
+  }
+
+  for i, day in Day.all {
+    diary.turn_to(day)
+    offered = diary.earlier_pins().map(offer => (offer.day, offer.pins.rows))
+    if (bits >> i) & 1 == 1 {
+      expect offered is none
+      latest = (day, [Row.all[9 + i], Row.all[i]])
+    } else {
+      expect offered == latest
+    }
+  }
+}
+
+test "the offer lasts until morning, and using it gives every pin and leaves the night alone" {
+  var diary = Diary()
+  pin_on(edit diary, :monday, Row.all[..7].reversed())
+  choices = solution(:tuesday)
+  diary.choices[:monday] = solution(:monday) + [:end_night]
+  diary.choices[:tuesday] = choices[..each(0..=choices.size)]
+  diary.turn_to(:tuesday)
+  turns = diary.turns()
+  diary.use_earlier_pins(diary.earlier_pins() else panic("no offer"), :tuesday)
+  expect diary.pins_on(:tuesday).rows == Row.all[..7].reversed() and diary.turns() == turns
+  expect diary.pins_on(:monday) == diary.pins_on(:tuesday) and diary.earlier_pins() is none
+}
+
+type Meanwhile = pinned_tonight | changed_monday | pinned_tuesday | turned_on | morning_came
+
+test "an offer isn't used if it has changed or gone since it was shown" {
+  var diary = Diary()
+  pin_on(edit diary, :monday, [:hospital, :mo])
+  diary.turn_to(:wednesday)
+  offer = diary.earlier_pins() else panic("no offer")
+  match each(Meanwhile.all) {
+    :pinned_tonight => pin_on(edit diary, :wednesday, [:swan])
+    :changed_monday => {
+      pin_on(edit diary, :monday, [:swan])
+      diary.turn_to(:wednesday)
+    }
+    :pinned_tuesday => {
+      pin_on(edit diary, :tuesday, [:hospital, :mo])
+      diary.turn_to(:wednesday)
+    }
+    :turned_on => diary.turn_to(:thursday)
+    :morning_came => diary.choices[:wednesday] = solution(:wednesday) + [:end_night]
+  }
+
+  before = json.encode(diary)
+  diary.use_earlier_pins(offer, :wednesday)
+  expect json.encode(diary) == before
+}
