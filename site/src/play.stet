@@ -1,7 +1,7 @@
 // The page's state. A choice is first proposed, which shows its cost, and only then confirmed.
 import storage
 import widgets/dialog
-import ./rules/diary { Diary }
+import ./rules/diary { Diary, EarlierPins }
 import ./rules/mittens { Mitten, Row }
 import ./rules/night { Choice, Night }
 import ./rules/pins { PinChange, Pins }
@@ -14,6 +14,7 @@ pub live turns = @diary.value.turns()
 pub live tonight = @diary.value.night()
 pub live records = @diary.value.records
 pub live pins = @diary.value.pins_on(@diary.value.day)
+pub live earlier_pins = @diary.value.earlier_pins()
 pub live rescues = planner.rescues(@tonight)
 pub live best_plan = planner.best_plan(@tonight, @rescues, @pins)
 
@@ -130,6 +131,10 @@ pub fn change_pins(change: PinChange) {
   }
 
   if @refused_pin is not none { Window.scroll_into_view("pin-refused") }
+}
+
+pub fn use_earlier_pins(offer: EarlierPins, seen: Day) {
+  write_in_diary(it => it.use_earlier_pins(offer, seen))
 }
 
 // Each night keeps its own progress, so turning to another loses nothing.

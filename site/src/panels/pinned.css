@@ -55,3 +55,5 @@ small {
 }
 
 button { flex: none }
+
+#pin-offer { display: grid; gap: 0.3rem; margin-top: 0.3rem }

@@ -1,8 +1,10 @@
-// The best ending that's still open, and how each pin stands.
+// The best ending that's still open, and how each pin stands, or else an earlier night's pins.
 import icons { Icon }
 import ../play
+import ../rules/diary { EarlierPins }
 import ../rules/mittens { Row }
 import ../rules/standing { Standing, standing_of }
+import ../rules/week { Day }
 
 table label(standing: Standing, is_morning: Bool) -> Str {
   :safe         | false => "safe"
@@ -11,6 +13,11 @@ table label(standing: Standing, is_morning: Bool) -> Str {
   :out_of_reach | false => "out of reach"
   :out_of_reach | true  => "thrown out"
   :forgotten    | _     => "forgotten"
+}
+
+// Once a row has been unravelled tonight, nothing here may say which it was.
+fn name_of(row: Row) -> Text {
+  if play.tonight.wool.remembers(row) { row.memory } else { "Something of {row.owner.title}'s" }
 }
 
 pub view Pinned() {
@@ -25,8 +32,26 @@ pub view Pinned() {
     if play.pins.rows.is_empty() {
       <p class="muted">"Pin a memory in a mitten's list to put it first."</p>
     }
+    if play.earlier_pins is some(offer) { <PinOffer offer={offer} day={play.tonight.day}/> }
     <PinList/>
   </section>
+}
+
+view PinOffer(offer: EarlierPins, day: Day) {
+  <div id="pin-offer" role="group" aria-labelledby="pin-offer-heading">
+    <h3 id="pin-offer-heading">"{offer.day.title}'s pins, dearest first"</h3>
+    <ol>
+      for i, row in offer.pins.rows key row {
+        <li class.is-forgotten={not play.tonight.wool.remembers(row)}>
+          <span class="place">"{i + 1}"</span>
+          <span class="name">{name_of(row)}</span>
+        </li>
+      }
+    </ol>
+    <button class="small" on.click={play.use_earlier_pins(offer, day)}>
+      <Icon name={icons.pin}/>"Use {offer.day.title}'s pins"
+    </button>
+  </div>
 }
 
 pub view PinList() {
@@ -41,9 +66,7 @@ pub view PinList() {
 
 view Pin(row: Row, place: Int) {
   live standing = standing_of(row, play.tonight, play.best_plan)
-
-  // Nothing else here may say which row this is.
-  live name = if @standing == :forgotten { "Something of {row.owner.title}'s" } else { row.memory }
+  live name = name_of(row)
 
   <li class="is-{@standing.name}">
     <span class="place">"{place}"</span>

@@ -99,3 +99,168 @@ test "a save from before there were pins opens with its choices and best endings
   expect tab.has_text(css(".caption"), "Tuesday night") and tab.texts(css("#clock")) == ["8 pm"]
   expect tab.texts(role(:tab))[0] == "Mon 41" and names(tab) == [] and tab.count(role(:alert)) == 0
 }
+
+const three: List<Row> = [:hospital, :sledding, :mo]
+const three_names: List<Text> = ["The hand at the hospital", "The sledding day", "The name Mo"]
+const all_kept: List<Text> = List.filled(3, "can be kept")
+
+// The offer's heading, its memories and its button.
+fn offered(tab: BrowserTab) -> List<Text> { tab.texts(css("#pin-offer :is(h3, .name, button)")) }
+
+fn offer_of(day: Str, memories: List<Text>) -> List<Text> {
+  ["{day}'s pins, dearest first"] + memories + ["Use {day}'s pins"]
+}
+
+fn open_tuesday_after_pinning_three() -> BrowserTab {
+  tab = open_tab("/")
+  pin(tab, three)
+  tab.click("Tue")
+  tab
+}
+
+test "Tuesday offers Monday's pins, and using them takes no time and outlasts a reload" {
+  tab = open_tuesday_after_pinning_three()
+  expect names(tab) == [] and best_ending(tab) == 40
+  expect offered(tab) == offer_of("Monday", three_names)
+  tab.click("Use Monday's pins")
+  expect offered(tab) == [] and names(tab) == three_names
+  expect standings(tab) == all_kept and best_ending(tab) == 38
+  expect tab.texts(css("#clock")) == ["7 pm"] and tab.is_disabled("Take back")
+  tab.reload()
+  expect names(tab) == three_names and tab.has_text(css(".caption"), "Tuesday night")
+  tab.click("Mon")
+  expect names(tab) == three_names
+}
+
+test "the cost's card counts an earlier night's pins once they're used, and not before" {
+  tab = open_tuesday_after_pinning_three()
+  tab.click("Wait an hour")
+  expect tab.count(css(".pins-lost")) == 0
+  expect tab.has_text(css("#ending-after"), " 40 ")
+  if each(true, false) { tab.click("Not yet") }
+  tab.click("Use Monday's pins")
+  tab.click("Wait an hour")
+  expect tab.texts(css(".pins-lost, #ending-after"))
+    == ["Out of reach after this: “The name Mo”.", "The best ending stays at 38 memories."]
+}
+
+test "until the offer is used, Suggest, the cards and the matches are as they are with no pins" {
+  set_time_limit(120s)
+  (tab, plain) = (open_tuesday_after_pinning_three(), open_tab("/", browser: "other"))
+  plain.click("Tue")
+  for key in "b escape e escape f escape w escape s tab enter s tab enter s".words() {
+    tab.press(key)
+    plain.press(key)
+    expect tab.texts(css("#desk, #best-ending")) == plain.texts(css("#desk, #best-ending"))
+    expect tab.count(css("#in-hand [aria-pressed=true], #elevations .pin")) == 0
+  }
+
+  expect tab.count(css(".scene")) == 3 and offered(tab) == offer_of("Monday", three_names)
+}
+
+test "the offer outlasts a choice, and its pins outlast taking that back" {
+  tab = open_tuesday_after_pinning_three()
+  helpers.cross(tab, "Eider", "boot rack")
+  expect tab.texts(css("#clock")) == ["8 pm"] and best_ending(tab) == 40
+  expect offered(tab) == offer_of("Monday", three_names)
+  tab.click("Use Monday's pins")
+  expect standings(tab) == all_kept and best_ending(tab) == 38
+  expect tab.texts(css("#clock")) == ["8 pm"]
+  tab.click("Take back")
+  expect tab.texts(css("#clock")) == ["7 pm"] and names(tab) == three_names
+}
+
+test "used pins are tonight's own, and removing the last brings the offer back" {
+  tab = open_tuesday_after_pinning_three()
+  tab.click("Use Monday's pins")
+  tab.click("Remove pin 2, The sledding day")
+  tab.click("Move up pin 2, The name Mo")
+  tab.click("Mon")
+  expect names(tab) == three_names
+  tab.click("Thu")
+  expect offered(tab) == offer_of("Tuesday", ["The name Mo", "The hand at the hospital"])
+  tab.click("Tue")
+  tab.click("Remove pin 2, The hand at the hospital")
+  expect offered(tab) == []
+  tab.click("Remove pin 1, The name Mo")
+  expect offered(tab) == offer_of("Monday", three_names)
+  tab.click("Thu")
+  expect offered(tab) == offer_of("Monday", three_names)
+
+  tab.click("Use Monday's pins")
+  tab.click("Mon")
+  tab.click("Remove pin 1, The hand at the hospital")
+  tab.click("Thu")
+  expect names(tab) == three_names
+}
+
+fn offers_all_week(tab: BrowserTab) -> List<List<Text>> {
+  ["Mon", "Tue", "Wed", "Thu", "Fri"].map(day => {
+    tab.click(day)
+    offered(tab)
+  })
+}
+
+test "only later nights are offered a night's pins, and a pin of their own ends the offer" {
+  set_time_limit(120s)
+  tab = open_tab("/")
+  expect offers_all_week(tab) == [[], [], [], [], []]
+  tab.click("Wed")
+  pin(tab, [:swan])
+  swan = offer_of("Wednesday", ["The swan"])
+  expect offers_all_week(tab) == [[], [], [], swan, swan]
+  tab.click("Thu")
+  pin(tab, [:stone])
+  expect names(tab) == ["The good stone"] and offered(tab) == []
+  expect offers_all_week(tab) == [[], [], [], [], offer_of("Thursday", ["The good stone"])]
+}
+
+test "the offer names what was forgotten on the earlier night, but not what's forgotten tonight" {
+  tab = open_tab("/")
+  pin(tab, three)
+  helpers.give_up(tab, "Fizz", "red")
+  expect names(tab)[1] == "Something of Fizz's"
+  tab.click("Tue")
+  expect offered(tab) == offer_of("Monday", three_names)
+
+  helpers.give_up(tab, "Eider", "red")
+  left: List<Text> = ["Something of Eider's", "The sledding day", "The name Mo"]
+  expect offered(tab) == offer_of("Monday", left) and not helpers.mentions(tab, "hospital")
+  tab.click("Use Monday's pins")
+  expect names(tab) == left and standings(tab)[0] == "forgotten"
+  expect not helpers.mentions(tab, "hospital")
+  tab.click("Take back")
+  expect names(tab) == three_names
+}
+
+test "the offer is still there on the stroke of seven with the night lost, and goes with morning" {
+  set_time_limit(120s)
+  tab = open_tuesday_after_pinning_three()
+  helpers.wait_hours(tab, 12)
+  expect best_ending(tab) is none and offered(tab) == offer_of("Monday", three_names)
+  helpers.end_night(tab)
+  expect offered(tab) == []
+
+  // A mitten in hand puts the morning's report away, and brings back the pins' own panel.
+  helpers.pick(tab, "Eider")
+  expect tab.count(css("#pinned")) == 1 and offered(tab) == []
+  tab.click("Take back")
+  expect offered(tab) == offer_of("Monday", three_names)
+}
+
+test "an offer in a tab that has fallen behind replaces no pin, and gives none that it didn't show" {
+  set_time_limit(120s)
+  tab = open_tuesday_after_pinning_three()
+  behind = tab.stored(:local, "diary")
+  (pinned_on, turned_to) = each(("Tue", "Tue"), ("Mon", "Tue"), ("Fri", "Wed"))
+  other = open_tab("/")
+  other.click(pinned_on)
+  pin(other, [:swan])
+  other.click(turned_to)
+  ahead = tab.stored(:local, "diary")
+  tab.store(:local, "diary", behind)
+  tab.store(:local, "diary", ahead, is_heard: false)
+  tab.click("Use Monday's pins")
+  expect tab.stored(:local, "diary") == ahead
+  expect names(tab) == names(other) and offered(tab) == offered(other)
+}
