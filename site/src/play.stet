@@ -135,6 +135,9 @@ pub fn change_pins(change: PinChange) {
 
 pub fn use_earlier_pins(offer: EarlierPins, seen: Day) {
   write_in_diary(it => it.use_earlier_pins(offer, seen))
+
+  // The pins take more room than their offer did.
+  Window.scroll_into_view("pinned")
 }
 
 // Each night keeps its own progress, so turning to another loses nothing.

@@ -169,3 +169,53 @@ test "on a large screen, the latest scene stays in view as pins take room from t
   expect becomes_true(5s, () => is_in_view(tab, ".scene:last-child h2", "#talk", 900))
   expect is_in_view(tab, "#best-ending, #pins li", "#pinned", 900)
 }
+
+test "on a phone, the keyboard uses Monday's seven names on Friday, and they all come into view" {
+  set_time_limit(120s)
+  tab = open_tab("/")
+  tab.resize(390, 800)
+  helpers.pin(tab, [:tobias, :mo, :ottilie, :ruth, :ines, :kofi, :bea])
+  tab.click("Fri")
+
+  // Suggest is the desk's last button, until there's something to take back.
+  tab.focus("Suggest")
+  tab.press("tab")
+  expect tab.is_focused("Use Monday's pins")
+  expect is_in_view(tab, "#pin-offer button", "main", 800)
+  tab.press(each("enter", "space"))
+  (kept, lost) = ("can be kept", "out of reach")
+  expect tab.texts(css("#pins .name"))
+    == ["Tobias", "Mo", "Ottilie", "Ruth", "Ines", "Kofi", "Bea"].map(name => "The name {name}")
+  expect helpers.standings(tab) == [kept, kept, kept, lost, lost, lost, kept]
+  expect helpers.best_ending(tab) == 34 and tab.count(css("#pin-offer")) == 0
+  expect is_in_view(tab, "#best-ending, #pins li", "#pinned", 800)
+
+  // The focus stays with the pins, and on none of their buttons, so a held key removes nothing.
+  expect tab.is_focused(css("#pinned"))
+  helpers.pin(tab, [:swing])
+  expect tab.count(css("#pins li")) == 7 and tab.count(css("#pin-refused")) == 1
+}
+
+test "an offer of seven pins fits any window, and no pin's button comes up where its own was" {
+  set_time_limit(240s)
+  (width, height) = each(windows)
+  tab = open_tab("/")
+  tab.resize(width, height)
+  helpers.resume(tab, :wednesday, [], pins: [
+    :rude_word, :battle, :first_days, :party, :greenhouse, :waiting_room, :snowflake,
+  ])
+  tab.click("Fri")
+  if width > 1080 {
+    expect is_in_view(tab, "#pin-offer button", "#pinned", height)
+  }
+
+  for part in ["html", "#pinned", "#pin-offer button"] {
+    expect not tab.overflows_horizontally(css(part))
+  }
+
+  button = tab.bounding_box(css("#pin-offer button"))
+  expect button.height >= 24.0
+  tab.click("Use Wednesday's pins")
+  expect tab.count(css("#pins li")) == 7
+  expect tab.bounding_boxes(css("#pins button")).all(box => box.x >= button.x + button.width)
+}

@@ -57,3 +57,9 @@ small {
 button { flex: none }
 
 #pin-offer { display: grid; gap: 0.3rem; margin-top: 0.3rem }
+
+/* This keeps clear of where the pins' own buttons come up, so a second press removes none. */
+#pin-offer button { justify-self: start }
+
+/* These aren't pins yet, so they're only penciled in. */
+#pin-offer li { border-top-style: dashed; color: var(--pencil) }

@@ -40,6 +40,10 @@ pub view Pinned() {
 view PinOffer(offer: EarlierPins, day: Day) {
   <div id="pin-offer" role="group" aria-labelledby="pin-offer-heading">
     <h3 id="pin-offer-heading">"{offer.day.title}'s pins, dearest first"</h3>
+    // Below seven memories, this would be out of sight in a short window.
+    <button class="small" on.click={play.use_earlier_pins(offer, day)}>
+      "Use {offer.day.title}'s pins"
+    </button>
     <ol>
       for i, row in offer.pins.rows key row {
         <li class.is-forgotten={not play.tonight.wool.remembers(row)}>
@@ -48,9 +52,6 @@ view PinOffer(offer: EarlierPins, day: Day) {
         </li>
       }
     </ol>
-    <button class="small" on.click={play.use_earlier_pins(offer, day)}>
-      <Icon name={icons.pin}/>"Use {offer.day.title}'s pins"
-    </button>
   </div>
 }
 

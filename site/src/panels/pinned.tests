@@ -104,11 +104,11 @@ const three: List<Row> = [:hospital, :sledding, :mo]
 const three_names: List<Text> = ["The hand at the hospital", "The sledding day", "The name Mo"]
 const all_kept: List<Text> = List.filled(3, "can be kept")
 
-// The offer's heading, its memories and its button.
+// The offer's heading, its button and its memories.
 fn offered(tab: BrowserTab) -> List<Text> { tab.texts(css("#pin-offer :is(h3, .name, button)")) }
 
 fn offer_of(day: Str, memories: List<Text>) -> List<Text> {
-  ["{day}'s pins, dearest first"] + memories + ["Use {day}'s pins"]
+  ["{day}'s pins, dearest first", "Use {day}'s pins"] + memories
 }
 
 fn open_tuesday_after_pinning_three() -> BrowserTab {
