@@ -65,6 +65,7 @@ view AboutPins() {
       "Press a memory in a mitten's list to "
       <b>"pin"</b>
       " it. A night has up to seven pins, dearest first, and any can be moved up or removed. Pinning takes no time and forbids nothing."
+      " Until morning, a night with no pins offers you those of the nearest earlier night that has any, and one press makes them tonight's."
     </p>
     <p>
       "The "

@@ -51,6 +51,7 @@ test "the help explains pins, the best ending and each way that a pin can stand"
   expect tab.texts(css(".about-pins b"))
     == ["pin", "best ending", "safe", "can be kept", "out of reach", "forgotten"]
   expect tab.has_text(role(:dialog), "up to seven pins, dearest first")
+  expect tab.has_text(role(:dialog), "no pins offers you those of the nearest earlier night")
 }
 
 test "all through a night, whatever a tooltip says is in How to play too" {
