@@ -22,6 +22,9 @@ claim never uses Diary.choose except [reckoning.AcceptButton]
 claim never uses Window.click_match except [shortcuts.Sheet]
 claim never uses Storage.set except [play.write_in_diary]
 
+// An earlier night's pins are only ever used from their offer.
+claim never uses Diary.use_earlier_pins except [pinned.PinOffer]
+
 view Page() {
   <main class="light" on.keydown={keys.press(event)}>
     <Masthead/>

@@ -31,7 +31,7 @@ pub type Diary {
   claim every method except [change_pins, use_earlier_pins] {
     every day: Day { @pins_on(day) == old @pins_on(day) }
   }
-  // A night that has pins only ever loses one, or their order, by the player's own change to them.
+  // Using an earlier night's pins never replaces one that a night already has.
   claim every method except [change_pins] {
     every day: Day {
       old @pins_on(day).rows.is_empty() or @pins_on(day) == old @pins_on(day)
