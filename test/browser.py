@@ -135,6 +135,25 @@ class Browser:
         for label in labels:
             self.run(f"{button(label)}.click()")
 
+    def tap(self, point, starts, by="finger", held=0.05):
+        """Presses at each of these times, in seconds from now, whether or not the page keeps up."""
+        if by == "finger":
+            method = "Input.dispatchTouchEvent"
+            down = {"type": "touchStart", "touchPoints": [point]}
+            up = {"type": "touchEnd", "touchPoints": []}
+        else:
+            method = "Input.dispatchMouseEvent"
+            down = {"type": "mousePressed", "button": "left", "clickCount": 1, **point}
+            up = {**down, "type": "mouseReleased"}
+
+        began, calls = time.time(), []
+        for start in starts:
+            for event, at in (down, began + start), (up, began + start + held):
+                time.sleep(max(at - time.time(), 0))
+                calls.append(self.send(method, **event, timestamp=at))
+        for call in calls:
+            self.answer(call)
+
 
 def button(label):
     """A script that gives the button with this label."""

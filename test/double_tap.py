@@ -7,18 +7,6 @@ from browser import Browser, button, expect
 POINT = {"x": 238, "y": 753}
 
 
-def tap(browser, starts):
-    """Taps at each of these times, in seconds from now, whether or not the page keeps up."""
-    began, calls = time.time(), []
-    for start in starts:
-        for kind, points, at in ("touchStart", [POINT], start), ("touchEnd", [], start + 0.05):
-            time.sleep(max(began + at - time.time(), 0))
-            touch = {"type": kind, "touchPoints": points, "timestamp": began + at}
-            calls.append(browser.send("Input.dispatchTouchEvent", **touch))
-    for call in calls:
-        browser.answer(call)
-
-
 def night(browser):
     can_take_back = not browser.run(f"{button('Take back')}.disabled")
     return browser.texts("#clock, #proposal"), can_take_back
@@ -35,13 +23,13 @@ with Browser() as browser:
             time.sleep(0.3)
 
             browser.call("Emulation.setCPUThrottlingRate", rate=slowdown)
-            tap(browser, [0, gap])
+            browser.tap(POINT, [0, gap])
             browser.run("new Promise(requestAnimationFrame)")
             time.sleep(1)
             expect(night(browser), (["7 pm", "Admiral crosses to the stool"], False), when)
 
             # The same tap now counts, which also shows that Unravel was under the finger.
-            tap(browser, [0])
+            browser.tap(POINT, [0])
             browser.wait_until("!document.querySelector('#proposal')")
             expect(night(browser), (["8 pm"], True), when)
 

@@ -22,7 +22,7 @@ test "a crossing shows its cost first, and then costs just that" {
   expect tab.count(css("#elevation-fizz .at-stake")) == 2
   expect elevation(tab, "fizz") == "YYRNNGGP" and tab.texts(css("#clock")) == ["7 pm"]
 
-  tab.click("Unravel")
+  helpers.accept(tab, "Unravel")
   expect elevation(tab, "fizz") == "YYRNNG" and tab.texts(css("#clock")) == ["8 pm"]
   expect tab.texts(css("#elevation-fizz .whereabouts")) == ["at the sill"]
   expect tab.texts(css(".stripe li")).last() == "The pigeon's heartbeat"
@@ -61,7 +61,7 @@ test "two mittens are offered as a pair only once they match" {
   give_up(tab, "Biscuit", "sky")
   tab.click("Biscuit and Fizz become a pair")
   expect tab.texts(css("#price")) == ["Costs no time and no rows"]
-  tab.click("Pair them")
+  helpers.accept(tab, "Pair them")
   expect tab.texts(css("#elevation-fizz .whereabouts")) == ["with Biscuit"]
   pick(tab, "Fizz")
   expect tab.count(css(".stripe li")) == 6 and tab.count(css("#in-hand button:not(.pin)")) == 0

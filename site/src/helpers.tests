@@ -1,5 +1,5 @@
 import json
-import test_tabs { BrowserTab, css, role }
+import test_tabs { BrowserTab, css, role, wait }
 import ./rules/mittens { Row }
 import ./rules/night { Choice }
 import ./rules/week { Day }
@@ -68,31 +68,39 @@ pub fn mentions(tab: BrowserTab, word: Str) -> Bool {
   tab.screen().contains(word) or attributes.any(name => tab.count(css("[{name}*={word}]")) > 0)
 }
 
+// A press on a card's button is only sure to count once the card has been up for half a second.
+pub fn read_card() { wait(500ms) }
+
+pub fn accept(tab: BrowserTab, button: Str) {
+  read_card()
+  tab.click(button)
+}
+
 pub fn cross(tab: BrowserTab, name: Str, place: Str) {
   pick(tab, name)
   tab.click("Cross to the {place}")
-  tab.click("Unravel")
+  accept(tab, "Unravel")
 }
 
 pub fn give_up(tab: BrowserTab, name: Str, color: Str) {
   pick(tab, name)
   tab.click("Give up the {color} stripe")
-  tab.click("Unravel")
+  accept(tab, "Unravel")
 }
 
 pub fn wait_hours(tab: BrowserTab, hours: Int) {
   for _ in 0..hours {
     tab.click("Wait an hour")
-    tab.click("Let the hour pass")
+    accept(tab, "Let the hour pass")
   }
 }
 
 pub fn pair(tab: BrowserTab, names: Str) {
   tab.click(role(:button, "{names} become a pair"))
-  tab.click("Pair them")
+  accept(tab, "Pair them")
 }
 
 pub fn end_night(tab: BrowserTab) {
   tab.click("Lie still for the caretaker")
-  tab.click("Let morning come")
+  accept(tab, "Let morning come")
 }

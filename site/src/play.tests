@@ -21,6 +21,8 @@ table leading_to(stage: Stage) -> List<Choice> {
   :morning  => solution(:monday) + [:end_night]
 }
 
+const choosing_stages: List<Stage> = Stage.all.filter(stage => stage != :morning)
+
 type Desk = clear | mitten_in_hand | cost_on_show
 
 fn set_up(tab: BrowserTab, stage: Stage, desk: Desk) {
@@ -31,7 +33,10 @@ fn set_up(tab: BrowserTab, stage: Stage, desk: Desk) {
   match desk {
     :clear => {}
     :mitten_in_hand => tab.press("a")
-    :cost_on_show => tab.press(if stage == :too_late { "w" } else { "s" })
+    :cost_on_show => {
+      tab.press(if stage == :too_late { "w" } else { "s" })
+      helpers.read_card()
+    }
   }
 }
 
@@ -105,12 +110,73 @@ test "no key moves the night on" {
 
 test "a cost isn't accepted by pointing at its button, by the focus, or by waiting" {
   tab = open_tab("/")
-  set_up(tab, each(Stage.all.filter(stage => stage != :morning)), :cost_on_show)
+  set_up(tab, each(choosing_stages), :cost_on_show)
   before = choices_saved(tab)
   tab.hover(css("#reckoning .primary"))
   tab.focus(css("#reckoning .primary"))
   wait(10m)
   expect choices_saved(tab) == before and tab.count(css("#reckoning")) == 1
+}
+
+// A test's tab draws at once, so test/presses.py has the devices that are slow to.
+test "no kind of card is accepted by a press in its first quarter of a second" {
+  set_time_limit(180s)
+  tab = open_tab("/")
+
+  // Having read one card is no reason to accept the next.
+  set_up(tab, each(choosing_stages), :cost_on_show)
+  (before, card) = (choices_saved(tab), tab.texts(css("#proposal")))
+  tab.press("escape")
+  tab.press(if tab.is_disabled("Suggest") { "w" } else { "s" })
+  for delay in [0ms, 150ms, 100ms] {
+    wait(delay)
+    tab.click(css("#reckoning .primary"))
+    expect choices_saved(tab) == before and tab.texts(css("#proposal")) == card
+  }
+
+  wait(250ms)
+  tab.click(css("#reckoning .primary"))
+  expect choices_saved(tab) == before + card
+}
+
+test "a press counts half a second after its card appears, whatever presses came before" {
+  set_time_limit(120s)
+  tab = open_tab("/")
+  tab.resize(360, 740)
+  resume(tab, :monday, [])
+  tab.point_at(css("#desk footer"), 5.0, 70.0)
+  tab.click("Wait an hour")
+  hasty = each(0ms, 100ms, 250ms)
+  wait(hasty)
+  tab.click("Let the hour pass")
+  wait(500ms - hasty)
+  expect choices_saved(tab) == []
+  tab.click("Let the hour pass")
+  expect choices_saved(tab) == ["Everyone waits"]
+}
+
+test "a press that's held while the cost comes up or changes accepts nothing when it's let go" {
+  set_time_limit(120s)
+  tab = open_tab("/")
+  resume(tab, :monday, [], pins: [:string])
+  changes_pins = each(true, false)
+  tab.press("s")
+  if changes_pins { helpers.read_card() }
+  tab.hover("Unravel")
+  tab.pointer_down()
+  if changes_pins { tab.press_in("Remove pin 1, The string snapping", "enter") }
+  wait(3s)
+  tab.pointer_up()
+  expect choices_saved(tab) == []
+  tab.click("Unravel")
+  expect choices_saved(tab).size == 1
+}
+
+test "the keyboard accepts a cost without any wait" {
+  tab = open_tab("/")
+  tab.press("w")
+  tab.press_in("Let the hour pass", each("enter", "space"))
+  expect choices_saved(tab) == ["Everyone waits"]
 }
 
 test "a cost isn't accepted if another tab has changed it, and this one never heard" {
@@ -121,7 +187,7 @@ test "a cost isn't accepted if another tab has changed it, and this one never he
   tab.press("f")
   tab.click("Cross to the sill")
   tab.store(:local, "diary", elsewhere, is_heard: false)
-  tab.click("Unravel")
+  helpers.accept(tab, "Unravel")
   expect choices_saved(tab) == ["Fizz gives up the green stripe"]
   expect helpers.elevation(tab, "fizz") == "YYRNNP" and tab.count(css("#reckoning")) == 0
 }
@@ -133,7 +199,7 @@ test "a cost isn't accepted if another tab has pinned what it takes, and this on
   tab.click("Pin The hand at the hospital")
   tab.click("Give up the red stripe")
   tab.store(:local, "diary", elsewhere, is_heard: false)
-  tab.click("Unravel")
+  helpers.accept(tab, "Unravel")
   expect choices_saved(tab) == [] and helpers.standings(tab) == ["can be kept"]
 }
 
@@ -214,6 +280,7 @@ test "no button saves a fresh week over a damaged save that this tab never heard
   tab = open_tab("/")
   tab.press("w")
   for control in controls_in(tab) {
+    helpers.read_card()
     tab.store(:local, "diary", "damaged", is_heard: false)
     saves = tab.count(css(control + ":is(.primary, [aria-selected=false])")) == 1
     press_control(tab, control)

@@ -17,7 +17,7 @@ test "a mitten can be picked in the model, and sent along one of its own crossin
   expect tab.count(css("#reckoning")) == 0
   tab.click(css("#from-pegs-to-bench"))
   expect tab.texts(css("#reckoning h2")) == ["Fizz crosses to the bench"]
-  tab.click("Unravel")
+  helpers.accept(tab, "Unravel")
   expect tab.count(css("#stray-fizz .course")) == 7
 
   // The bench is at 59.25 across, and the two now stand either side of that.
@@ -49,7 +49,7 @@ test "every row that's lost lies on the floor, until the twin takes it up" {
   expect helpers.colors.map(color => tab.count(css(".strand.wool-{color}"))) == [1, 2, 2, 0, 1, 2]
 
   tab.click("Admiral knits a twin")
-  tab.click("Knit")
+  helpers.accept(tab, "Knit")
   expect elevation(tab, "twin") == "SSYYR" and elevation(tab, "admiral") == "SSYYR"
   expect tab.count(css("#stray-twin .course")) == 5
   expect tab.texts(css("#tally .term")) == ["48 in mittens", "3 on the floor", "5 in Hank"]

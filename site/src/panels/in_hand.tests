@@ -47,6 +47,6 @@ test "a pinned row's yarn carries no pin into the twin" {
   helpers.give_up(tab, "Fizz", "navy")
   helpers.cross(tab, "Gosling", "basket")
   tab.click("Gosling knits a twin")
-  tab.click("Knit")
+  helpers.accept(tab, "Knit")
   expect elevation(tab, "twin") == "RN" and tab.count(css("#elevations .pin")) == 0
 }

@@ -70,7 +70,7 @@ test "a twin's hours count those in which others drop its yarn" {
   pick(tab, "Gosling")
   expect tab.texts(css("#matches li")).first() == "A twin 7 rows, ready now"
   tab.click("Gosling knits a twin")
-  tab.click("Knit")
+  helpers.accept(tab, "Knit")
   expect helpers.elevation(tab, "twin") == "SSPYYRN"
 }
 

@@ -23,7 +23,7 @@ fn save_admiral(tab: BrowserTab, route: [Str]) {
   for place in route { cross(tab, "Admiral", place) }
   give_up(tab, "Admiral", "red")
   tab.click("Admiral knits a twin")
-  tab.click("Knit")
+  helpers.accept(tab, "Knit")
   end_night(tab)
 }
 
@@ -64,7 +64,7 @@ test "at seven the singles are thrown out, after a warning, and the pairs are ke
   pair(tab, "Biscuit and Fizz")
   tab.click("Lie still for the caretaker")
   expect tab.is_visible("Admiral, Cashmere, Darn, Eider and Gosling will be thrown out.")
-  tab.click("Let morning come")
+  helpers.accept(tab, "Let morning come")
 
   expect tab.count(css(".binned")) == 5 and tab.texts(css("figcaption")) == ["Biscuit & Fizz"]
   expect tab.texts(css("#elevation-darn .whereabouts")) == ["thrown out"]
@@ -99,7 +99,7 @@ test "a night that's lost can be ended early, but not one that can still be won"
   wait_hours(tab, 1)
   tab.click("Lie still for the caretaker")
   expect tab.texts(css("#price")) == ["Costs 11 hours and no rows"]
-  tab.click("Let morning come")
+  helpers.accept(tab, "Let morning come")
   expect tab.count(css(".binned")) == 7 and tab.texts(css("#clock")) == ["7 am"]
   helpers.pick(tab, "Darn")
   expect tab.count(css(".stripe li")) == 8 and tab.count(css("#in-hand button:not(.pin)")) == 0
@@ -125,7 +125,7 @@ test "following Suggest on Wednesday keeps the hand at the hospital, for one row
   while tab.count(css("#morning")) == 0 {
     expect helpers.best_ending(tab) == 37
     tab.click("Suggest")
-    tab.click(css("#reckoning .primary"))
+    helpers.accept(tab, css("#reckoning .primary"))
   }
 
   expect tab.is_visible("All seven were kept.")

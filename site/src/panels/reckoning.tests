@@ -33,7 +33,7 @@ test "every card of a night names the hours, the rows and the yarn that are then
     tab.click("Suggest")
     (price, caveat) = (tab.texts(css("#price")), tab.texts(css("#caveat")).join(""))
     expect reading(tab) == before
-    tab.click(css("#reckoning .primary"))
+    helpers.accept(tab, css("#reckoning .primary"))
 
     after = reading(tab)
     (hours, rows) = (before.hours_left - after.hours_left, before.in_mittens - after.in_mittens)
@@ -58,7 +58,7 @@ test "a card lists just the memories that its mitten then forgets" {
   before = remembered(tab, "Biscuit")
   tab.click(offer)
   listed = tab.texts(css("#reckoning li b"))
-  tab.click("Unravel")
+  helpers.accept(tab, "Unravel")
   after = remembered(tab, "Biscuit")
   expect not listed.is_empty() and listed == before.filter(memory => not after.has(memory))
 }
@@ -160,7 +160,7 @@ test "whatever is chosen, the pins and the best ending then stand as its card sa
     taken = tab.texts(css("#reckoning li:has(.pinned) b"))
     (named, figures) = (tab.texts(css(".pins-lost")).join(""), tab.texts(css("#ending-after")))
     is_warned = tab.is_visible("After this, there's no way to save all seven.")
-    tab.click(css("#reckoning .primary"))
+    helpers.accept(tab, css("#reckoning .primary"))
 
     for i, after in helpers.standings(tab) {
       expect taken.has(rows[i].memory) == (after == "forgotten" and before[i] != after)
