@@ -20,7 +20,18 @@ pub view Reckoning(choice: Choice, night: Night, pins: Pins) {
   live cost = night.cost(choice)
   live after = night.after([choice])
 
-  <div id="reckoning" class="leaf" role="group" aria-label="The cost" tabindex="-1" autofocus>
+  // This is heard on the whole card, since a finger that lands beside a button may still click it.
+  var pressed_at: F64? = none
+
+  <div
+    id="reckoning"
+    class="leaf"
+    role="group"
+    aria-label="The cost"
+    tabindex="-1"
+    autofocus
+    on.pointerdown={@pressed_at = event.time_stamp}
+  >
     <h2 id="proposal" class="headline">{wording.describe(choice)}</h2>
     <h3 id="price">{wording.price(@cost)}</h3>
     <Caveat choice={choice} night={night} cost={@cost}/>
@@ -41,14 +52,48 @@ pub view Reckoning(choice: Choice, night: Night, pins: Pins) {
       <Outlook before={night} night={after} cost={@cost} pins={pins}/>
     }
     <div class="answers">
-      <AcceptButton choice={choice} night={night} pins={pins}/>
+      <AcceptButton choice={choice} night={night} pins={pins} pressed_at={@pressed_at}/>
       <button on.click={play.decline()}>"Not yet"</button>
     </div>
   </div>
 }
 
-view AcceptButton(choice: Choice, night: Night, pins: Pins) {
-  <button class="primary" on.click={accept(choice, night, pins)}>
+// This covers the way from a drawn frame to the screen, and the rest of a double tap.
+const settling_ms = 300.0
+
+// It goes by when a press happened, since a slow page may only hear of it after drawing the card.
+view AcceptButton(choice: Choice, night: Night, pins: Pins, pressed_at: F64?) {
+  var ready_at: F64? = none
+
+  task settle {
+    restart on night, pins
+
+    @ready_at = none
+
+    // A frame's time is from before its work, so only the second tells when the card was drawn.
+    _ = await Window.next_frame()
+    @ready_at = await Window.next_frame() + settling_ms
+  }
+
+  action accept_if_seen(began: F64) {
+    restart if running
+
+    // A page that stalls after drawing the card can hear a press before that second frame.
+    await until @ready_at is not none
+    if @ready_at is some(ready) and began >= ready { accept(choice, night, pins) }
+  }
+
+  fn press(click: PointerEvent) {
+    is_by_keyboard = click.click_count == 0
+    if is_by_keyboard {
+      accept(choice, night, pins)
+    } else if pressed_at is some(began) {
+      accept_if_seen(began)
+    }
+  }
+
+  // Stet's own guard against a double press could drop one that has to count.
+  <button class="primary" data-allow-double-press="" on.click={press(event)}>
     {wording.confirmation(choice)}
   </button>
 }
