@@ -80,6 +80,14 @@ class Browser:
         os.close(self.requests)
         os.close(self.replies)
 
+    def quit(self):
+        """Ends it in good order, so that all that it has stored is on disk."""
+        self.session = {}
+        self.send("Browser.close")
+        self.process.wait(PATIENCE)
+        os.close(self.requests)
+        os.close(self.replies)
+
     def send(self, method, **params):
         """Doesn't wait for the page, as a finger doesn't. `answer` takes the result."""
         self.calls += 1
