@@ -114,7 +114,7 @@ class Browser:
     def run(self, script):
         reply = self.call("Runtime.evaluate", expression=script, awaitPromise=True, returnByValue=True)
         if "exceptionDetails" in reply:
-            sys.exit(f"{script}: {reply['result']['description']}")
+            sys.exit(f"{script}: {reply['exceptionDetails']['exception'].get('description')}")
         return reply["result"].get("value")
 
     def wait_until(self, script):

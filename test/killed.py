@@ -43,12 +43,13 @@ OLD_SAVE = {
 WEEK = ["Mon 41", "Tue", "Wed", "Thu", "Fri"]
 
 # These have every kind of change that a game can have, and the hour and the pins that each leaves.
+# None looks like the old save, which is on show until the lost play is back.
 CHANGES = [
     (["Take back", "Remove pin 1, The swan"], "7 pm", []),
-    (["Wait an hour", "Let the hour pass", "Admiral", "Pin The swan"], "8 pm", ["The swan"]),
+    (["Wait an hour", "Let the hour pass", "Admiral", "Pin The power cut"], "8 pm", ["The power cut"]),
     (["Wed"], "7 pm", []),
-    (["Use Tuesday's pins"], "7 pm", ["The swan"]),
-    (["Tue", "Start over", "Begin again"], "7 pm", ["The swan"]),
+    (["Use Tuesday's pins"], "7 pm", ["The power cut"]),
+    (["Tue", "Start over", "Begin again"], "7 pm", ["The power cut"]),
 ]
 
 HASTY_PRESS = """new MutationObserver((_, observer) => {
@@ -78,4 +79,4 @@ with Browser() as browser:
     browser.start()
     browser.call("Page.addScriptToEvaluateOnNewDocument", source=HASTY_PRESS)
     browser.visit()
-    expect_soon(browser, ["8 pm", *WEEK, "The swan"], "After a kill and a hasty press")
+    expect_soon(browser, ["8 pm", *WEEK, "The power cut"], "After a kill and a hasty press")

@@ -145,8 +145,8 @@ test "a double click shows a cost and doesn't accept it" {
 test "a save that can't be read starts a fresh night" {
   tab = open_tab("/")
   give_up(tab, "Darn", "yellow")
-  expect tab.stored(:local, "diary") is not none
-  tab.store(:local, "diary", `{"day":"someday"}`)
+  expect tab.stored(:unsent, "diary") is not none
+  tab.store(:unsent, "diary", `{"day":"someday"}`)
   tab.reload()
   expect elevation(tab, "darn") == "PYYSSRGG"
 }
@@ -159,8 +159,8 @@ test "a save that's been cut short is announced, until a new game is saved" {
   tab.reload()
   expect tab.texts(role(:alert)) == []
 
-  save = tab.stored(:local, "diary") else panic("no save")
-  tab.store(:local, "diary", save.first_bytes(save.size - 3), is_heard: false)
+  save = tab.stored(:unsent, "diary") else panic("no save")
+  tab.store(:unsent, "diary", save.first_bytes(save.size - 3), is_heard: false)
   tab.reload()
   expect tab.has_text(css(".caption"), "Monday night") and tab.texts(css("#clock")) == ["7 pm"]
   expect tab.texts(role(:alert)) == [helpers.lost_save_notice]

@@ -25,7 +25,7 @@ pub fn resume(tab: BrowserTab, day: Day, choices: List<Choice>, pins: List<Row> 
     .replace("DAY", day.name)
     .replace("CHOICES", json.encode(choices))
     .replace("PINS", json.encode(pins))
-  tab.store(:local, "diary", save)
+  tab.store(:unsent, "diary", save)
   expect tab.count(css(".scene")) == choices.size + 1
 }
 

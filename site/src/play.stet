@@ -8,13 +8,20 @@ import ./rules/pins { PinChange, Pins }
 import ./rules/planner
 import ./rules/week { Day }
 
-live diary = storage.slot("diary", Diary(), on.outside_change: let_go())
+// Earlier versions saved the game here. It only stands in until there's a new save, and isn't
+// copied as the page opens, since after a kill there may be later play that isn't back yet.
+live old_save = storage.slot("diary", Diary(), on.outside_change: let_go())
 
-pub live turns = @diary.value.turns()
-pub live tonight = @diary.value.night()
-pub live records = @diary.value.records
-pub live pins = @diary.value.pins_on(@diary.value.day)
-pub live earlier_pins = @diary.value.earlier_pins()
+// Only :unsent outlasts a browser that's killed.
+live save = storage.slot("diary", @old_save.value, area: :unsent, on.outside_change: let_go())
+
+live diary = if @is_save_lost { Diary() } else { @save.value }
+
+pub live turns = @diary.turns()
+pub live tonight = @diary.night()
+pub live records = @diary.records
+pub live pins = @diary.pins_on(@diary.day)
+pub live earlier_pins = @diary.earlier_pins()
 pub live rescues = planner.rescues(@tonight)
 pub live best_plan = planner.best_plan(@tonight, @rescues, @pins)
 
@@ -38,12 +45,17 @@ pub live at_stake: List<Row> = if @considered is some(choice) {
 }
 
 // A tab that has already read the game keeps it if the save is then damaged.
-live is_save_lost = @diary.is_unreadable and @diary.found is none
+live is_save_lost = @save.found is none
+  and (@save.is_unreadable or (@old_save.is_unreadable and @old_save.found is none))
+
+// An old save is never written over, so its damage stops counting once a new one has been made.
+live is_save_damaged =
+  @save.is_unreadable or (@old_save.is_unreadable and (@save.found is none or @save.has_failed))
 
 pub var shows_lost_save = false
 
 task announce_lost_save {
-  restart on @diary.is_unreadable
+  restart on @is_save_damaged
 
   @shows_lost_save = @is_save_lost
 }
@@ -53,9 +65,14 @@ pub fn dismiss_lost_save() { @shows_lost_save = false }
 fn write_in_diary(change: pure fn(edit Diary)) {
   // If this is the first that the tab knows of a lost save, saving over it would hide the loss.
   was_lost = @is_save_lost
-  @diary.read_again()
-  if @is_save_lost and not was_lost { return }
-  @diary.change(change)
+  @old_save.read_again()
+  @save.read_again()
+  is_lost = @is_save_lost
+  if is_lost and not was_lost { return }
+  @save.change(it => {
+    if is_lost { it = Diary() }
+    change(edit it)
+  })
 }
 
 pub fn is_allowed(choice: Choice) -> Bool { @tonight.refusal(choice) is none }

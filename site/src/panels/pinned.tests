@@ -79,14 +79,14 @@ test "the keyboard keeps its place as a pin is moved up and removed" {
 test "tabs share the pins, and one that has fallen behind loses none of another's" {
   (tab, other) = (open_tab("/"), open_tab("/"))
   pin(tab, [:mo])
-  behind = tab.stored(:local, "diary")
+  behind = tab.stored(:unsent, "diary")
   pin(other, [:kofi])
   expect names(tab) == ["The name Mo", "The name Kofi"] and names(other) == names(tab)
 
-  ahead = tab.stored(:local, "diary")
-  tab.store(:local, "diary", behind)
+  ahead = tab.stored(:unsent, "diary")
+  tab.store(:unsent, "diary", behind)
   helpers.pick(tab, "Gosling")
-  tab.store(:local, "diary", ahead, is_heard: false)
+  tab.store(:unsent, "diary", ahead, is_heard: false)
   tab.click("Pin The name Bea")
   expect names(tab) == ["The name Mo", "The name Kofi", "The name Bea"]
 }
@@ -251,16 +251,16 @@ test "the offer is still there on the stroke of seven with the night lost, and g
 test "an offer in a tab that has fallen behind replaces no pin, and gives none that it didn't show" {
   set_time_limit(120s)
   tab = open_tuesday_after_pinning_three()
-  behind = tab.stored(:local, "diary")
+  behind = tab.stored(:unsent, "diary")
   (pinned_on, turned_to) = each(("Tue", "Tue"), ("Mon", "Tue"), ("Fri", "Wed"))
   other = open_tab("/")
   other.click(pinned_on)
   pin(other, [:swan])
   other.click(turned_to)
-  ahead = tab.stored(:local, "diary")
-  tab.store(:local, "diary", behind)
-  tab.store(:local, "diary", ahead, is_heard: false)
+  ahead = tab.stored(:unsent, "diary")
+  tab.store(:unsent, "diary", behind)
+  tab.store(:unsent, "diary", ahead, is_heard: false)
   tab.click("Use Monday's pins")
-  expect tab.stored(:local, "diary") == ahead
+  expect tab.stored(:unsent, "diary") == ahead
   expect names(tab) == names(other) and offered(tab) == offered(other)
 }
