@@ -2,7 +2,7 @@
 """With forced colors on, light or dark, wool keeps its color. This reads the screen's pixels."""
 import json
 
-from browser import Browser, expect
+from browser import Browser, button, expect
 
 WOOL = {
     "red": "dc2f2a", "yellow": "f5bb2e", "green": "3f9a5c",
@@ -28,7 +28,7 @@ CONTRAST = """(pixels => {
 })"""
 
 
-def look(browser, theme):
+def look(browser, theme, pointing_at=None):
     """Takes a picture in this theme of forced colors, or with them off."""
     media = {
         "forced-colors": "active" if theme else "none",
@@ -37,6 +37,9 @@ def look(browser, theme):
     }
     features = [{"name": name, "value": value} for name, value in media.items()]
     browser.call("Emulation.setEmulatedMedia", features=features)
+    if pointing_at:
+        box = browser.run(f"{button(pointing_at)}.getBoundingClientRect().toJSON()")
+        browser.call("Input.dispatchMouseEvent", type="mouseMoved", x=box["x"] + 20, y=box["y"] + 12)
     browser.run(f"{LOAD_PICTURE}('{browser.call('Page.captureScreenshot')['data']}')")
 
 
@@ -83,3 +86,61 @@ with Browser() as browser:
         are_gone = [browser.run(f"{CONTRAST}({[hour, hours[-1]]}) >= 7") for hour in hours]
         expect(are_gone, [True] + 11 * [False], f"The hours gone, {theme}")
         browser.press("Take back")
+
+
+# For each element that's in any wool, its name, and how many of its pixels have that wool's color.
+WOOL_SHOWN = """it => {
+    const hex = getComputedStyle(it).getPropertyValue("--wool").slice(1)
+    const wool = hex.match(/../g).map(pair => parseInt(pair, 16))
+    const isWool = pixel => pixel.every((part, i) => Math.abs(part - wool[i]) < 16)
+    const box = it.getBoundingClientRect()
+    box.height += it.matches("span") ? 4 : 0  // An underline hangs below its words.
+    return [`${it.localName}.${it.classList}`, pixelsIn(box).filter(isWool).length]
+}"""
+
+# An element's own words, if they're hard to read.
+FAINT_WORDS = f"""it => [...it.childNodes].filter(node => {{
+    const range = new Range()
+    range.selectNode(node)
+    const box = range.getBoundingClientRect()
+    return /\\w\\w/.test(node.nodeType == Node.TEXT_NODE ? node.data : "")
+        && box.width > 0 && {CONTRAST}(pixelsIn(box)) < 4.5
+}}).map(node => node.data)"""
+
+
+def faults(browser, when, pointing_at=None):
+    """Wool that shows with forced colors off and not with them on, and words that can't be read."""
+    in_wool = "[class*=wool-], [class*=wool-]:not(svg *) :is(button, span)"
+    look(browser, None, pointing_at)
+    usual = for_each(browser, in_wool, WOOL_SHOWN)
+    found = set()
+    for theme in "light", "dark":
+        look(browser, theme, pointing_at)
+        for (name, had), (_, has) in zip(usual, for_each(browser, in_wool, WOOL_SHOWN)):
+            if had >= 6 and has < had / 2:
+                found.add(f"{when}, {theme}: {name.split('wool-')[0]}")
+        for words in for_each(browser, "main :not(svg *, :disabled, .sr-only)", FAINT_WORDS):
+            found |= {f"{when}, {theme}: “{it}”" for it in words}
+    return sorted(found)
+
+
+with Browser() as browser:
+    browser.resize(1440, 2400)
+    browser.visit()
+    browser.press("Admiral", "Give up the red stripe", "Unravel")
+    browser.press("Eider", "Pin The good news", "Pin The name Ines")
+    found = faults(browser, "With rows at stake", pointing_at="Give up the navy stripe")
+    expect(len(browser.texts("#in-hand .at-stake")), 2, "With the pointer on Give up")
+
+    browser.press("Give up the navy stripe")
+    found += faults(browser, "With a card")
+
+    browser.press("Not yet", "Give up the red stripe", "Unravel")
+    browser.press(*7 * ["Wait an hour", "Let the hour pass"])
+    browser.press("Fizz", "Give up the red stripe", "Unravel")
+    browser.press("Lie still for the caretaker", "Let morning come")
+    browser.resize(2000, 7000)
+    found += faults(browser, "In the morning")
+    is_shown = [bool(browser.texts(it)) for it in (".gap", ".rubbed-out", "#morning")]
+    expect(is_shown, [True, True, True], "What's been forgotten by morning")
+    expect(found, [], "With forced colors on")
