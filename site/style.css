@@ -23,6 +23,16 @@
 .wool-pink { --wool: #f392bd }
 .wool-sky { --wool: #7fcbea }
 
+/* Forced colors leave a drawing alone. Any other wool opts out, but what's written in it doesn't. */
+@media (forced-colors: active) {
+  :where([class*="wool-"]:not(svg, svg *)) {
+    forced-color-adjust: none;
+    color: CanvasText;
+
+    > * { forced-color-adjust: auto }
+  }
+}
+
 /* Whatever is scrolled into view stops short of the notice. */
 html:has(#lost-save) { scroll-padding-top: 5.5rem }
 

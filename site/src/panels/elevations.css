@@ -53,3 +53,11 @@ small {
 @media (max-width: 660px) {
   .lineup { grid-template-columns: repeat(4, minmax(0, 1fr)) }
 }
+
+/* The look gives a pressed button lettering for a highlight, but this one stays white. */
+@media (forced-colors: active) {
+  .elevation[aria-pressed="true"] {
+    color: var(--ink);
+    box-shadow: inset 0 0 0 3px Highlight;
+  }
+}

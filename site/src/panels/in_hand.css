@@ -75,3 +75,19 @@ li { margin: 0 }
   font: 0.7rem var(--font-drafting);
   color: var(--pencil);
 }
+
+@media (forced-colors: active) {
+  .stripe { border-color: CanvasText }
+
+  /* The line through it is wool. */
+  .at-stake .pin {
+    forced-color-adjust: none;
+    background: Canvas;
+    color: CanvasText;
+  }
+
+  .pin[aria-pressed="true"] :global(svg) {
+    color: inherit;
+    fill: currentColor;
+  }
+}

@@ -33,6 +33,10 @@ i {
 i + i { border-left: 1px solid #999 }
 .spent { background: var(--ink) }
 
+@media (forced-colors: active) {
+  .spent { background: CanvasText }
+}
+
 header :global([role="tablist"]) {
   margin: 0;
   border: 0;
