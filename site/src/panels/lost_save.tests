@@ -1,7 +1,10 @@
 import json
+import random
 import test_tabs { BrowserTab, css, open_tab, role }
 import ../helpers { wait_hours }
-import ../rules/night { Choice }
+import ../rules/night { Choice, Night }
+import ../rules/solutions { solution }
+import ../rules/week { Day }
 
 with test_tabs
 
@@ -54,4 +57,87 @@ test "a night can be cut short at its very start, or after its last hour" {
   expect clock_and_notices(open_week(List.filled(12, Choice.wait), [])) == ["7 am"]
   expect clock_and_notices(open_week(List.filled(13, Choice.wait), []))
     == cut_short("Monday", "7 am")
+}
+
+// The choices before the first that the rules refuse.
+fn playable(day: Day, choices: List<Choice>) -> List<Choice> {
+  var count = choices.size
+  while Night(day).after(choices[..count]) is none { count -= 1 }
+  choices[..count]
+}
+
+type Step = turn_over | dismiss | reload | pin | decline | choose | press_z | start_over
+
+test "whatever is saved and then done, there's a notice just while some of tonight is left out" {
+  set_time_limit(180s)
+  var dice = random.new(each(0..8))
+  days = [Day.monday, Day.tuesday]
+
+  // Each night is part of its solution, and then a few of another night's choices.
+  var saved = List<List<Choice>>()
+  for day in days {
+    (own, at) = (solution(day)[..dice.below(4) * dice.below(4)], dice.below(10))
+    saved.push(own + solution(:friday)[at..at + dice.below(5)])
+  }
+
+  tab = open_week(saved[0], saved[1])
+  var tonight = 0, is_dismissed = [false, false]
+  for _ in 0..16 {
+    (day, choices) = (days[tonight], copy saved[tonight])
+    played = playable(day, choices)
+    night = Night(day).after(played) else panic("those can be played")
+    time = week.clock_time(night.hour)
+    is_told = played != choices and not is_dismissed[tonight]
+    expect clock_and_notices(tab) == if is_told { cut_short(day.title, time) } else { [time] }
+
+    match Step.all[dice.below(Step.all.size)] {
+      :turn_over => {
+        tonight = 1 - tonight
+        tab.click(css("[role=tab]:nth-child({tonight + 1})"))
+      }
+      :dismiss => if is_told {
+        tab.click("Dismiss")
+        is_dismissed[tonight] = true
+      }
+      :reload => {
+        tab.reload()
+        is_dismissed = [false, false]
+      }
+      :pin => {
+        helpers.pick(tab, "Eider")
+        tab.click(css(".stripe:first-child li:first-child .pin"))
+      }
+      :decline => for key in ["w", "escape"] { tab.press(key) }
+      :choose => if night.hours_left() > 0 and not night.is_over {
+        wait_hours(tab, 1)
+        saved[tonight] = played + [:wait]
+      }
+      :press_z => {
+        tab.press("z")
+        if not played.is_empty() { saved[tonight] = played[..played.size - 1] }
+      }
+      :start_over => if not played.is_empty() {
+        tab.click("Start over")
+        tab.click("Begin again")
+        saved[tonight] = []
+      }
+    }
+  }
+}
+
+test "Z, with nothing to take back, leaves the choices that couldn't be played and their notice" {
+  tab = open_week([refused, :wait], [])
+  save = tab.stored(:unsent, "diary")
+  tab.press("z")
+  expect tab.stored(:unsent, "diary") == save
+  expect clock_and_notices(tab) == cut_short("Monday", "7 pm")
+}
+
+test "dismissing one night's notice leaves another's" {
+  tab = open_week([refused], [refused])
+  tab.click("Dismiss")
+  tab.click("Tue")
+  expect clock_and_notices(tab) == cut_short("Tuesday", "7 pm")
+  tab.click(css("[role=tab]:first-child"))
+  expect clock_and_notices(tab) == ["7 pm"]
 }

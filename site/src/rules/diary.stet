@@ -65,6 +65,11 @@ pub fn Diary.turns(self) -> List<Turn> {
       and result[i].before == if i == 0 { Night(@day) } else { result[i - 1].after }
   }
 
+  // It leaves out nothing that could have been played.
+  claim if @choices_on(@day).get(result.size) is some(next) {
+    (result.last()?.after else Night(@day)).refusal(next) is not none
+  }
+
   var night = Night(@day), turns = List<Turn>()
   for choice in @choices_on(@day) {
     after = night.after([choice]) else break
@@ -103,8 +108,8 @@ pub fn Diary.choose(edit self, choice: Choice, seen: Night, seen_pins: Pins) {
 // In these two, `seen` is tonight as the player was shown it. If another tab has moved on since,
 // they'd erase choices that the player didn't mean, so they do nothing.
 pub fn Diary.take_back(edit self, seen: [Turn]) {
-  claim if old @turns() == seen {
-    @choices_on(@day) == (old @choices_made())[..max(seen.size - 1, 0)]
+  claim if old @turns() == seen and not seen.is_empty() {
+    @choices_on(@day) == (old @choices_made())[..seen.size - 1]
   } else {
     identical(self, old self)
   }
