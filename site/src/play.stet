@@ -62,6 +62,12 @@ task announce_lost_save {
 
 pub fn dismiss_lost_save() { @shows_lost_save = false }
 
+var dismissed_cuts = Set<Day>()
+
+pub live shows_cut_short = @diary.is_cut_short() and not @dismissed_cuts.has(@diary.day)
+
+pub fn dismiss_cut_short(day: Day) { @dismissed_cuts.add(day) }
+
 fn write_in_diary(change: pure fn(edit Diary)) {
   // If this is the first that the tab knows of a lost save, saving over it would hide the loss.
   was_lost = @is_save_lost

@@ -1,11 +1,25 @@
-// The notice that the saved game couldn't be read.
+// The notices that the saved game couldn't be read, or that some of tonight couldn't be played.
 import ../play
+import ../rules/week
 
 pub view LostSave() {
+  live day = play.tonight.day
+  live time = week.clock_time(play.tonight.hour)
+
   if play.shows_lost_save {
-    <div id="lost-save" class="ominous">
-      <p role="alert">"Your saved game couldn't be read, so the week starts afresh."</p>
-      <button class="small" on.click={play.dismiss_lost_save()}>"Dismiss"</button>
-    </div>
+    <Notice on.dismiss={play.dismiss_lost_save()}>
+      "Your saved game couldn't be read, so the week starts afresh."
+    </Notice>
+  } else if play.shows_cut_short {
+    <Notice on.dismiss={play.dismiss_cut_short(@day)}>
+      "Some of {@day.title}'s saved choices couldn't be played, so it stops at {@time}."
+    </Notice>
   }
+}
+
+view Notice(children: view(), on.dismiss) {
+  <div id="lost-save" class="ominous">
+    <p role="alert">children()</p>
+    <button class="small" on.click={on.dismiss()}>"Dismiss"</button>
+  </div>
 }

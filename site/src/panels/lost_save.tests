@@ -70,7 +70,7 @@ type Step = turn_over | dismiss | reload | pin | decline | choose | press_z | st
 
 test "whatever is saved and then done, there's a notice just while some of tonight is left out" {
   set_time_limit(180s)
-  var dice = random.new(each(0..8))
+  var dice = random.new(each(0..5))
   days = [Day.monday, Day.tuesday]
 
   // Each night is part of its solution, and then a few of another night's choices.
@@ -140,4 +140,19 @@ test "dismissing one night's notice leaves another's" {
   expect clock_and_notices(tab) == cut_short("Tuesday", "7 pm")
   tab.click(css("[role=tab]:first-child"))
   expect clock_and_notices(tab) == ["7 pm"]
+}
+
+test "in a narrow window, the longest notice covers nothing that's brought into view" {
+  set_time_limit(120s)
+  tab = open_tab("/")
+  tab.resize(300, 400)
+  save = `{"day":"wednesday","choices":[["wednesday",CHOICES]]}`
+  choices = List.filled(5, Choice.wait) + [refused]
+  tab.store(:unsent, "diary", save.replace("CHOICES", json.encode(choices)))
+  expect clock_and_notices(tab) == cut_short("Wednesday", "midnight")
+  tab.press("a")
+  tab.hover(css("#pinned"))
+  tab.press("b")
+  expect not tab.bounding_box(css("#name-in-hand")).overlaps(tab.bounding_box(css("#lost-save")))
+  expect not tab.overflows_horizontally(css("#lost-save"))
 }

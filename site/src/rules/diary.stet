@@ -84,6 +84,13 @@ pub fn Diary.night(self) -> Night { @turns().last()?.after else Night(@day) }
 
 fn Diary.choices_made(self) -> List<Choice> { @turns().map(turn => turn.choice) }
 
+// What's left out stays in the save, until tonight's choices are next changed.
+pub fn Diary.is_cut_short(self) -> Bool {
+  claim result == (@choices_made() != @choices_on(@day))
+
+  @turns().size < @choices_on(@day).size
+}
+
 // The player was shown the cost in the night `seen`, and for `seen_pins`. If another tab has
 // changed either since, the choice might cost something else, so it isn't made.
 pub fn Diary.choose(edit self, choice: Choice, seen: Night, seen_pins: Pins) {
@@ -114,7 +121,7 @@ pub fn Diary.take_back(edit self, seen: [Turn]) {
     identical(self, old self)
   }
 
-  if @turns() != seen { return }
+  if @turns() != seen or seen.is_empty() { return }
   var choices = @choices_made()
   choices.pop()
   @choices[@day] = choices
