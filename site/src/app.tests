@@ -207,3 +207,22 @@ test "at any width, nothing spills out of its panel, its button or its elevation
 
   expect spills == []
 }
+
+test "Start over's question stands clear of the line below it, as the heading" {
+  set_time_limit(120s)
+  (width, height) = each((1440, 900), (390, 800))
+  tab = open_tab("/")
+  tab.resize(width, height)
+  wait_hours(tab, 1)
+  tab.click("Start over")
+  question = tab.bounding_box(role(:heading, "Begin Monday night again?"))
+  detail = tab.bounding_box(css("dialog p"))
+  expect detail.y >= question.y + question.height + 6.0
+  expect question.height >= 24.0
+
+  tab.click("Cancel")
+  expect tab.texts(css("#clock")) == ["8 pm"]
+  tab.click("Start over")
+  tab.click("Begin again")
+  expect tab.texts(css("#clock")) == ["7 pm"]
+}
