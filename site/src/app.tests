@@ -226,3 +226,29 @@ test "Start over's question stands clear of the line below it, as the heading" {
   tab.click("Begin again")
   expect tab.texts(css("#clock")) == ["7 pm"]
 }
+
+test "no heading or paragraph runs into another, in any dialog or on any leaf of the desk" {
+  set_time_limit(180s)
+  (width, height) = each((1440, 900), (390, 800))
+  tab = open_tab("/")
+  tab.resize(width, height)
+  var crowded = List<Text>()
+  for (count, opener, part) in [
+    (1, "Start over", "dialog"),
+    (1, "How to play", "dialog"),
+    (1, "Eider", "#desk"),
+    (1, "Suggest", "#desk"),
+    (15, "", "#desk"),
+  ] {
+    helpers.resume(tab, :monday, (solution(:monday) + [:end_night])[..count])
+    if not opener.is_empty() { tab.click(role(:button, opener)) }
+    boxes = tab.bounding_boxes(css("{part} :is(h2, h3, p)"))
+    for i, box in boxes {
+      if boxes[..i].any(other => other.overlaps(box)) { crowded.push("{part} after {opener}") }
+    }
+
+    tab.press("escape")
+  }
+
+  expect crowded == []
+}
