@@ -112,12 +112,16 @@ h3 {
   color: var(--pencil);
 }
 
-.headline {
+.headline,
+dialog > h2 {
   font: 400 1.4rem/1.2 var(--font-heading);
   letter-spacing: 0;
   text-transform: none;
   color: var(--ink);
 }
+
+/* The look draws the next line up into this margin. */
+dialog > h2 { margin-bottom: 1.25rem }
 
 .leaf {
   display: grid;
