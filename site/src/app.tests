@@ -252,3 +252,16 @@ test "no heading or paragraph runs into another, in any dialog or on any leaf of
 
   expect crowded == []
 }
+
+test "the clock fits the smallest phone at every hour" {
+  set_time_limit(120s)
+  tab = open_tab("/")
+  tab.resize(320, 568)
+  var spills = List<Text>()
+  for hour in 0..=12 {
+    helpers.resume(tab, :monday, List.filled(hour, :wait))
+    if tab.overflows_horizontally(css("html")) { spills += tab.texts(css("#clock")) }
+  }
+
+  expect spills == []
+}
