@@ -10,8 +10,9 @@ header {
 
 .time {
   display: flex;
+  flex-wrap: wrap;
   align-items: center;
-  gap: 0.7rem;
+  gap: 0 0.7rem;
   font: 0.75rem var(--font-drafting);
   white-space: nowrap;
   margin-inline: auto;
