@@ -15,11 +15,15 @@ def kill_and_reopen(browser):
     browser.visit()
 
 
-def expect_soon(browser, game, when):
+def game(browser):
+    return browser.texts("[aria-selected=true]") + browser.texts(GAME)
+
+
+def expect_soon(browser, wanted, when):
     deadline = time.monotonic() + 10
-    while browser.texts(GAME) != game and time.monotonic() < deadline:
+    while game(browser) != wanted and time.monotonic() < deadline:
         time.sleep(0.1)
-    expect(browser.texts(GAME), game, when)
+    expect(game(browser), wanted, when)
 
 
 with Browser() as browser:
@@ -29,11 +33,11 @@ with Browser() as browser:
         browser.press("Suggest")
         browser.press(*browser.texts("#reckoning .primary"))
     kill_and_reopen(browser)
-    morning = ["7 am", "Mon 41", "Tue", "Wed", "Thu", "Fri", "All seven were kept."]
+    morning = ["Mon 41", "7 am", "Mon 41", "Tue", "Wed", "Thu", "Fri", "All seven were kept."]
     expect_soon(browser, [*morning, "The hand at the hospital"], "After a kill on Monday morning")
     expect(browser.texts("#pins .standing"), ["came through"], "After a kill on Monday morning")
 
-# This is as a version from before 2027-01-08 saved it.
+# Earlier versions kept this in localStorage alone.
 OLD_SAVE = {
     "day": "tuesday",
     "choices": [["tuesday", ["wait"]]],
@@ -42,14 +46,15 @@ OLD_SAVE = {
 }
 WEEK = ["Mon 41", "Tue", "Wed", "Thu", "Fri"]
 
-# These have every kind of change that a game can have, and the hour and the pins that each leaves.
-# None looks like the old save, which is on show until the lost play is back.
+# These have every kind of change that a game can have, and the night, hour and pins that it leaves.
+# No two games look alike, since an earlier one is on show until the lost play is back.
+PIN = "The power cut"
 CHANGES = [
-    (["Take back", "Remove pin 1, The swan"], "7 pm", []),
-    (["Wait an hour", "Let the hour pass", "Admiral", "Pin The power cut"], "8 pm", ["The power cut"]),
-    (["Wed"], "7 pm", []),
-    (["Use Tuesday's pins"], "7 pm", ["The power cut"]),
-    (["Tue", "Start over", "Begin again"], "7 pm", ["The power cut"]),
+    (["Take back", "Remove pin 1, The swan"], "Tue", "7 pm", []),
+    (["Wait an hour", "Let the hour pass", "Admiral", f"Pin {PIN}"], "Tue", "8 pm", [PIN]),
+    (["Wed"], "Wed", "7 pm", []),
+    (["Use Tuesday's pins"], "Wed", "7 pm", [PIN]),
+    (["Tue", "Start over", "Begin again"], "Tue", "7 pm", [PIN]),
 ]
 
 HASTY_PRESS = """new MutationObserver((_, observer) => {
@@ -63,20 +68,18 @@ with Browser() as browser:
     browser.quit()
     browser.start()
     browser.visit()
-    expect(browser.texts(GAME), ["8 pm", *WEEK, "The swan"], "With the old save")
+    expect(game(browser), ["Tue", "8 pm", *WEEK, "The swan"], "With the old save")
 
-    for labels, hour, pins in CHANGES:
+    for labels, night, hour, pins in CHANGES:
         browser.press(*labels)
-        night = browser.texts(".caption")[0].split(" night")[0]
         kill_and_reopen(browser)
-        expect_soon(browser, [hour, *WEEK, *pins], f"After {labels} and a kill")
-        expect(browser.texts(".caption")[0].split(" night")[0], night, f"After {labels} and a kill")
+        expect_soon(browser, [night, hour, *WEEK, *pins], f"After {labels} and a kill")
 
     # A press that comes before the lost play is back mustn't save an earlier game over it.
-    browser.press("Wait an hour", "Let the hour pass")
+    browser.press(*2 * ["Wait an hour", "Let the hour pass"])
     time.sleep(3)
     browser.kill()
     browser.start()
     browser.call("Page.addScriptToEvaluateOnNewDocument", source=HASTY_PRESS)
     browser.visit()
-    expect_soon(browser, ["8 pm", *WEEK, "The power cut"], "After a kill and a hasty press")
+    expect_soon(browser, ["Tue", "9 pm", *WEEK, PIN], "After a kill and a hasty press")
