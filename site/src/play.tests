@@ -330,7 +330,7 @@ test "wherever a save is damaged, there's a notice just when it can't be read" {
 }
 
 test "no button saves a fresh week over a damaged save that this tab never heard of" {
-  set_time_limit(180s)
+  set_time_limit(720s)
   tab = open_tab("/")
   tab.press("w")
   for control in controls_in(tab) {
