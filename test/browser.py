@@ -124,6 +124,9 @@ class Browser:
                 sys.exit(f"never true: {script}")
             time.sleep(0.02)
 
+    def wait_for_drawing(self):
+        self.run("new Promise(drawn => requestAnimationFrame(() => requestAnimationFrame(drawn)))")
+
     def visit(self, path="/"):
         self.run("window.isLeft = true")
         self.call("Page.navigate", url=f"http://127.0.0.1:{self.server.server_port}{path}")

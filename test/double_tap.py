@@ -24,7 +24,7 @@ with Browser() as browser:
 
             browser.call("Emulation.setCPUThrottlingRate", rate=slowdown)
             browser.tap(POINT, [0, gap])
-            browser.run("new Promise(requestAnimationFrame)")
+            browser.wait_for_drawing()
             time.sleep(1)
             expect(night(browser), (["7 pm", "Admiral crosses to the stool"], False), when)
 

@@ -35,8 +35,8 @@ def bring_up_card(browser, opener):
 
 
 def is_accepted(browser):
-    browser.run("new Promise(requestAnimationFrame)")
-    time.sleep(0.2)
+    browser.wait_for_drawing()
+    time.sleep(0.4)
     return browser.texts("#clock") == ["8 pm"]
 
 
