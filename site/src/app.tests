@@ -1,6 +1,7 @@
 import test_tabs { css, open_tab, role }
 import ./helpers { cross, elevation, give_up, pick, wait_hours }
 import ./rules/solutions { solution }
+import ./save_helpers { put_save, resume, saved }
 
 with test_tabs
 
@@ -145,8 +146,8 @@ test "a double click shows a cost and doesn't accept it" {
 test "a save that can't be read starts a fresh night" {
   tab = open_tab("/")
   give_up(tab, "Darn", "yellow")
-  expect tab.stored(:unsent, "diary") is not none
-  tab.store(:unsent, "diary", `{"day":"someday"}`)
+  expect saved(tab) is not none
+  put_save(tab, `{"day":"someday"}`)
   tab.reload()
   expect elevation(tab, "darn") == "PYYSSRGG"
 }
@@ -159,8 +160,8 @@ test "a save that's been cut short is announced, until a new game is saved" {
   tab.reload()
   expect tab.texts(role(:alert)) == []
 
-  save = tab.stored(:unsent, "diary") else panic("no save")
-  tab.store(:unsent, "diary", save.first_bytes(save.size - 3), is_heard: false)
+  save = saved(tab) else panic("no save")
+  put_save(tab, save.first_bytes(save.size - 3), is_heard: false)
   tab.reload()
   expect tab.has_text(css(".caption"), "Monday night") and tab.texts(css("#clock")) == ["7 pm"]
   expect tab.texts(role(:alert)) == [helpers.lost_save_notice]
@@ -191,7 +192,7 @@ test "at any width, nothing spills out of its panel, its button or its elevation
 
   // These are dusk with a mitten in hand, a cost on show, and the morning.
   (count, key) = each((0, "d"), (10, "s"), (15, "escape"))
-  helpers.resume(tab, :monday, (solution(:monday) + [:end_night])[..count], pins: [
+  resume(tab, :monday, (solution(:monday) + [:end_night])[..count], pins: [
     :rude_word, :battle, :first_days, :party, :greenhouse, :waiting_room, :snowflake,
   ])
   tab.press(key)
@@ -240,7 +241,7 @@ test "no heading or paragraph runs into another, in any dialog or on any leaf of
     (1, "Suggest", "#desk"),
     (15, "", "#desk"),
   ] {
-    helpers.resume(tab, :monday, (solution(:monday) + [:end_night])[..count])
+    resume(tab, :monday, (solution(:monday) + [:end_night])[..count])
     if not opener.is_empty() { tab.click(role(:button, opener)) }
     boxes = tab.bounding_boxes(css("{part} :is(h2, h3, p)"))
     for i, box in boxes {
@@ -259,7 +260,7 @@ test "the clock fits the smallest phone at every hour" {
   tab.resize(320, 568)
   var spills = List<Text>()
   for hour in 0..=12 {
-    helpers.resume(tab, :monday, List.filled(hour, :wait))
+    resume(tab, :monday, List.filled(hour, :wait))
     if tab.overflows_horizontally(css("html")) { spills += tab.texts(css("#clock")) }
   }
 

@@ -1,8 +1,5 @@
-import json
 import test_tabs { BrowserTab, css, role, wait }
 import ./rules/mittens { Row }
-import ./rules/night { Choice }
-import ./rules/week { Day }
 
 pub const colors = ["red", "yellow", "green", "navy", "pink", "sky"]
 pub const lost_save_notice = "Your saved game couldn't be read, so the week starts afresh."
@@ -17,16 +14,6 @@ pub fn elevation(tab: BrowserTab, name: Str) -> Text {
 
   expect tab.texts(css("#elevation-{name} .row-count")) == ["{initials.size}"]
   initials
-}
-
-// Saves a night of these choices, as another tab would, and the page turns to it.
-pub fn resume(tab: BrowserTab, day: Day, choices: List<Choice>, pins: List<Row> = []) {
-  save = `{"day":"DAY","choices":[["DAY",CHOICES]],"records":[],"pins":[["DAY",{"rows":PINS}]]}`
-    .replace("DAY", day.name)
-    .replace("CHOICES", json.encode(choices))
-    .replace("PINS", json.encode(pins))
-  tab.store(:unsent, "diary", save)
-  expect tab.count(css(".scene")) == choices.size + 1
 }
 
 // A selector of its own for each element inside `parent` that's of a `kind`, such as ":is(button)".

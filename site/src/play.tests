@@ -1,10 +1,13 @@
 // app.stet claims that only one button makes a choice. These press everything to see that it's so,
 // and that the choice is the one on the card. They find the buttons, so a new one is pressed too.
 import json
-import test_tabs { BrowserTab, TabStorageArea, css, open_tab, role, wait }
-import ./helpers { lost_save_notice, resume }
-import ./panels/wording
+import test_tabs { BrowserTab, css, open_tab, role, wait }
+import ./helpers { lost_save_notice }
 import ./rules/solutions { solution }
+import ./save_helpers {
+  both_areas, choices_saved, old_area, open_with, play_unheard, put_save, resume, save_before_pins,
+  save_with_pin, saved,
+}
 
 with test_tabs
 
@@ -38,18 +41,6 @@ fn set_up(tab: BrowserTab, stage: Stage, desk: Desk) {
       helpers.read_card()
     }
   }
-}
-
-// Every choice that has been saved, on any night.
-fn choices_saved(tab: BrowserTab) -> List<Text> {
-  var saved = json.try_decode<Diary>(tab.stored(:unsent, "diary") else "") else panic("no save")
-  var made = List<Text>()
-  for day in Day.all {
-    saved.turn_to(day)
-    made += saved.turns().map(turn => wording.describe(turn.choice))
-  }
-
-  made
 }
 
 // A selector for each thing that can be pressed. The zoom buttons are left out, since they're
@@ -181,12 +172,9 @@ test "the keyboard accepts a cost without any wait" {
 
 test "a cost isn't accepted if another tab has changed it, and this one never heard" {
   tab = open_tab("/")
-  resume(tab, :monday, [:give_up(:fizz, :green)])
-  elsewhere = tab.stored(:unsent, "diary")
-  resume(tab, :monday, [])
   tab.press("f")
   tab.click("Cross to the sill")
-  tab.store(:unsent, "diary", elsewhere, is_heard: false)
+  play_unheard(tab, other => helpers.give_up(other, "Fizz", "green"))
   helpers.accept(tab, "Unravel")
   expect choices_saved(tab) == ["Fizz gives up the green stripe"]
   expect helpers.elevation(tab, "fizz") == "YYRNNP" and tab.count(css("#reckoning")) == 0
@@ -194,11 +182,9 @@ test "a cost isn't accepted if another tab has changed it, and this one never he
 
 test "a cost isn't accepted if another tab has pinned what it takes, and this one never heard" {
   tab = open_tab("/")
-  helpers.pin(tab, [:hospital])
-  elsewhere = tab.stored(:unsent, "diary")
-  tab.click("Pin The hand at the hospital")
+  helpers.pick(tab, "Eider")
   tab.click("Give up the red stripe")
-  tab.store(:unsent, "diary", elsewhere, is_heard: false)
+  play_unheard(tab, other => helpers.pin(other, [:hospital]))
   helpers.accept(tab, "Unravel")
   expect choices_saved(tab) == [] and helpers.standings(tab) == ["can be kept"]
 }
@@ -206,12 +192,10 @@ test "a cost isn't accepted if another tab has pinned what it takes, and this on
 test "Take back and Start over spare another night, if this tab never heard that it was begun" {
   tab = open_tab("/")
   helpers.wait_hours(tab, 2)
-  monday = tab.stored(:unsent, "diary")
-  tab.click("Tue")
-  helpers.give_up(tab, "Fizz", "red")
-  tuesday = tab.stored(:unsent, "diary")
-  tab.store(:unsent, "diary", monday)
-  tab.store(:unsent, "diary", tuesday, is_heard: false)
+  play_unheard(tab, other => {
+    other.click("Tue")
+    helpers.give_up(other, "Fizz", "red")
+  })
 
   for button in each("Take back", "Start over,Begin again").split(',') { tab.click(button) }
   expect choices_saved(tab) == ["Everyone waits", "Everyone waits", "Fizz gives up the red stripe"]
@@ -225,11 +209,11 @@ test "no button in a tab that has fallen behind changes the choices that another
   // The other tab has gone further, gone back, or turned to another night.
   (day, count) = each((Day.monday, 12), (Day.monday, 3), (Day.friday, 10))
   resume(tab, day, solution(day)[..count])
-  (elsewhere, choices) = (tab.stored(:unsent, "diary"), choices_saved(tab))
+  (elsewhere, choices) = (saved(tab), choices_saved(tab))
 
   set_up(tab, :crossing, :cost_on_show)
   for control in controls_in(tab) {
-    tab.store(:unsent, "diary", elsewhere, is_heard: false)
+    put_save(tab, elsewhere, is_heard: false)
     press_control(tab, control)
     if tab.is_visible("Begin again") { tab.click("Begin again") }
     expect choices_saved(tab) == choices
@@ -247,44 +231,30 @@ test "Start over spares what another tab chooses while its question is open" {
   expect choices_saved(tab) == ["Everyone waits", "Fizz gives up the red stripe"]
 }
 
-const whole_save = `{"day":"tuesday","choices":[["tuesday",["wait"]]],"records":[["monday",41]]}`
-
-// The game is saved in :unsent, and earlier versions saved it in :local.
-const areas: List<TabStorageArea> = [:unsent, :local]
-
-fn open_with(save: Str, area: TabStorageArea = :unsent) -> BrowserTab {
-  tab = open_tab("/")
-  tab.store(area, "diary", save, is_heard: false)
-  tab.reload()
-  tab
-}
-
-const pinned_save = `{"day":"tuesday","choices":[["tuesday",["wait"]]],"records":[["monday",41]],"pins":[["tuesday",{"rows":["swan"]}]]}`
-
 fn game(tab: BrowserTab) -> List<Text> {
   tab.texts(css("#clock, [role=tab]:first-child, [aria-selected=true], #pins .name, [role=alert]"))
 }
 
 test "an earlier version's save opens whole, and never replaces later play" {
-  tab = open_with(pinned_save, area: :local)
+  tab = open_with(save_with_pin, area: old_area)
   expect game(tab) == ["8 pm", "Mon 41", "Tue", "The swan"]
 
   // Merely opening it saves nothing, which could be over play that a kill has yet to give back.
-  expect tab.stored(:unsent, "diary") is none
+  expect saved(tab) is none
   tab.click("Take back")
   tab.click("Remove pin 1, The swan")
 
   // A tab that's still running the earlier version may save again.
-  tab.store(:local, "diary", each(pinned_save, whole_save, "damaged"))
+  put_save(tab, each(save_with_pin, save_before_pins, "damaged"), area: old_area)
   expect game(tab) == ["7 pm", "Mon 41", "Tue"]
   tab.reload()
   expect game(tab) == ["7 pm", "Mon 41", "Tue"]
 }
 
 test "an earlier version's save doesn't stand in for a later one that can't be read" {
-  tab = open_with(pinned_save, area: :local)
+  tab = open_with(save_with_pin, area: old_area)
   tab.click("Take back")
-  tab.store(:unsent, "diary", "damaged")
+  put_save(tab, "damaged")
   tab.reload()
   expect game(tab) == ["7 pm", "Mon", lost_save_notice]
   helpers.wait_hours(tab, 1)
@@ -292,16 +262,16 @@ test "an earlier version's save doesn't stand in for a later one that can't be r
 }
 
 test "the first save carries on from an earlier version's latest, even if this tab never heard" {
-  (tab, other) = (open_with(whole_save, area: :local), open_tab("/"))
-  tab.store(:local, "diary", pinned_save, is_heard: each(true, false))
+  (tab, other) = (open_with(save_before_pins, area: old_area), open_tab("/"))
+  put_save(tab, save_with_pin, area: old_area, is_heard: each(true, false))
   tab.click("Take back")
   expect game(tab) == ["7 pm", "Mon 41", "Tue", "The swan"] and game(other) == game(tab)
 }
 
 test "an earlier version's save that's damaged under a tab is carried on from, or else announced" {
   had_game = each(true, false)
-  tab = if had_game { open_with(whole_save, area: :local) } else { open_tab("/") }
-  tab.store(:local, "diary", "damaged", is_heard: false)
+  tab = if had_game { open_with(save_before_pins, area: old_area) } else { open_tab("/") }
+  put_save(tab, "damaged", area: old_area, is_heard: false)
   helpers.wait_hours(tab, 1)
   if had_game {
     expect game(tab) == ["9 pm", "Mon 41", "Tue"]
@@ -312,13 +282,13 @@ test "an earlier version's save that's damaged under a tab is carried on from, o
 
 test "wherever a save is damaged, there's a notice just when it can't be read" {
   set_time_limit(180s)
-  (tab, area) = (open_tab("/"), each(areas))
-  for at in 0..=whole_save.size {
-    start = whole_save.first_bytes(at)
-    for save in [start, start + "0" + whole_save[at..]] {
+  (tab, area) = (open_tab("/"), each(both_areas))
+  for at in 0..=save_before_pins.size {
+    start = save_before_pins.first_bytes(at)
+    for save in [start, start + "0" + save_before_pins[at..]] {
       // Clearing the save leaves the tab with no game, and is much quicker than a reload.
-      tab.store(area, "diary", none)
-      tab.store(area, "diary", save)
+      put_save(tab, none, area: area)
+      put_save(tab, save, area: area)
       if json.try_decode<Diary>(save) is none {
         expect tab.texts(role(:alert)) == [lost_save_notice]
         expect tab.has_text(css(".caption"), "Monday night") and tab.texts(role(:tab))[0] == "Mon"
@@ -335,20 +305,20 @@ test "no button saves a fresh week over a damaged save that this tab never heard
   tab.press("w")
   for control in controls_in(tab) {
     helpers.read_card()
-    tab.store(:unsent, "diary", "damaged", is_heard: false)
+    put_save(tab, "damaged", is_heard: false)
     saves = tab.count(css(control + ":is(.primary, [aria-selected=false])")) == 1
     press_control(tab, control)
-    expect tab.stored(:unsent, "diary") == "damaged"
+    expect saved(tab) == "damaged"
     if saves { expect tab.texts(role(:alert)) == [lost_save_notice] }
 
-    tab.store(:unsent, "diary", none)
+    put_save(tab, none)
     tab.reload()
     tab.press("w")
   }
 }
 
 test "a dismissed notice stays away, until the page starts afresh again" {
-  tab = open_with("damaged", area: each(areas))
+  tab = open_with("damaged", area: each(both_areas))
   tab.click("Dismiss")
   tab.press("d")
   expect tab.texts(role(:alert)) == [] and tab.texts(css("#in-hand h2")) == ["Darn"]
@@ -360,7 +330,7 @@ test "a dismissed notice stays away, until the page starts afresh again" {
 }
 
 test "the notice outlasts a save that fails, and goes when any tab saves" {
-  (tab, other) = (open_with("damaged", area: each(areas)), open_tab("/"))
+  (tab, other) = (open_with("damaged", area: each(both_areas)), open_tab("/"))
   tab.set_storage_full(true)
   helpers.wait_hours(tab, 1)
   expect tab.is_visible(lost_save_notice) and other.is_visible(lost_save_notice)
@@ -370,9 +340,9 @@ test "the notice outlasts a save that fails, and goes when any tab saves" {
 }
 
 test "a tab that still has the game doesn't start afresh, or say that it does" {
-  tab = open_with(each(whole_save, "damaged"))
+  tab = open_with(each(save_before_pins, "damaged"))
   resume(tab, :monday, [:wait])
-  tab.store(:unsent, "diary", "damaged", is_heard: each(true, false))
+  put_save(tab, "damaged", is_heard: each(true, false))
   expect tab.texts(role(:alert)) == []
   helpers.wait_hours(tab, 1)
   expect choices_saved(tab).size == 2 and tab.texts(role(:alert)) == []
@@ -387,7 +357,7 @@ test "the notice is in plain sight wherever the page was scrolled to, and has it
   tab.resize(width, height)
   tab.hover("Suggest")
   found_by = each(Discovery.all)
-  tab.store(:unsent, "diary", "damaged", is_heard: found_by == :hearing)
+  put_save(tab, "damaged", is_heard: found_by == :hearing)
   match found_by {
     :hearing => {}
     :reloading => tab.reload()

@@ -5,6 +5,7 @@ import ../rules/mittens { Mitten }
 import ../rules/night { Choice, Night }
 import ../rules/room
 import ../rules/week { Day }
+import ../save_helpers { resume }
 
 with test_tabs
 
@@ -70,7 +71,7 @@ test "the cuff's yarn stays where it was snagged, and the last row ends at the m
 test "the radiator's line shows the scorched row for as long as it's hot" {
   (waits, label) = each((0, "1+1"), (5, "1+1"), (6, "1"))
   tab = open_tab("/")
-  helpers.resume(tab, :monday, List.filled(waits, :wait))
+  resume(tab, :monday, List.filled(waits, :wait))
   expect tab.texts(css("#from-sill-to-cubbies")) == [label]
 }
 
@@ -80,7 +81,7 @@ test "at every hour of every night, each line adds up to the rows that crossing 
   tab = open_tab("/")
   for hour in 0..12 {
     waits = List.filled(hour, Choice.wait)
-    helpers.resume(tab, day, waits)
+    resume(tab, day, waits)
     before = Night(day).after(waits) else panic("no time")
     for line in room.crossings {
       // Only one place is empty, so every line has a mitten at one of its ends.

@@ -1,10 +1,10 @@
 import random
 import test_tabs { BrowserTab, css, open_tab, wait }
-import ../helpers
 import ../rules/night { Choice }
 import ../rules/room
 import ../rules/solutions { solution }
 import ../rules/week { Day }
+import ../save_helpers { resume }
 
 test "wherever the mittens wander or crowd, every large name finds room of its own" {
   set_time_limit(120s)
@@ -45,11 +45,11 @@ test "on a phone, the names and the lines' numbers are large, and none covers an
   day = each(Day.all)
   tab = open_tab("/")
   tab.resize(390, 800)
-  helpers.resume(tab, day, [])
+  resume(tab, day, [])
   expect_readable(tab, 7)
   tab.press("d")
   expect_readable(tab, 7)
-  helpers.resume(tab, day, solution(day))
+  resume(tab, day, solution(day))
   expect_readable(tab, 8)
 }
 
@@ -59,7 +59,7 @@ test "on a phone, all seven can be read on one bench, and picked by their names"
   tab.resize(390, 800)
   gathering: List<Choice> = [:cross(:eider, :sill), :cross(:admiral, :stool)]
   others = Mitten.all.filter(it => it != :darn)
-  helpers.resume(tab, :monday, gathering + others.map(it => Choice.cross(it, :bench)))
+  resume(tab, :monday, gathering + others.map(it => Choice.cross(it, :bench)))
   expect_readable(tab, 7)
   for mitten in Mitten.all {
     // The page scrolls between taps, so with no pause two could be taken for a double press.

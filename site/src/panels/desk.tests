@@ -1,6 +1,7 @@
 // These measure the page, to see that what was picked or proposed can be seen.
 import test_tabs { BoundingBox, BrowserTab, becomes_true, css, open_tab, wait }
 import ../helpers
+import ../save_helpers { resume }
 
 with test_tabs
 
@@ -67,9 +68,7 @@ test "however a mitten is picked, and from wherever, its name and first choice c
   tab.resize(width, height)
 
   // Fizz is left with three rows, so his first stripe is one that he can't give up.
-  helpers.resume(tab, :monday, [
-    :give_up(:fizz, :pink), :give_up(:fizz, :green), :give_up(:fizz, :navy),
-  ])
+  resume(tab, :monday, [:give_up(:fizz, :pink), :give_up(:fizz, :green), :give_up(:fizz, :navy)])
   for is_bottom in [false, true] {
     for way, name in ["Fizz", "Darn", "Admiral"] {
       scroll_to_end(tab, is_bottom)
@@ -138,7 +137,7 @@ test "on a phone, pins can be tapped in and put in order, and what they're told 
   set_time_limit(120s)
   tab = open_tab("/")
   tab.resize(390, 800)
-  helpers.resume(tab, :friday, [], pins: [:tobias, :mo, :ottilie, :bea, :rude_word, :on_purpose])
+  resume(tab, :friday, [], pins: [:tobias, :mo, :ottilie, :bea, :rude_word, :on_purpose])
   tab.tap(css("#elevation-cashmere"))
   for label in ["Pin Rescuing the worms", "Pin The tissue paper"] {
     wait(1s)
@@ -153,7 +152,7 @@ test "on a phone, pins can be tapped in and put in order, and what they're told 
   expect not tab.overflows_horizontally(css("html"))
 
   // This is the tallest kind of card, with three rows that are all pinned.
-  helpers.resume(tab, :monday, [], pins: [:party, :cement, :goalpost, :kofi, :hospital])
+  resume(tab, :monday, [], pins: [:party, :cement, :goalpost, :kofi, :hospital])
   tab.press("b")
   tab.tap("Cross to the stool")
   expect tab.count(css("#reckoning .pinned")) == 3
@@ -201,7 +200,7 @@ test "an offer of seven pins fits any window, and no pin's button comes up where
   (width, height) = each(windows)
   tab = open_tab("/")
   tab.resize(width, height)
-  helpers.resume(tab, :wednesday, [], pins: [
+  resume(tab, :wednesday, [], pins: [
     :rude_word, :battle, :first_days, :party, :greenhouse, :waiting_room, :snowflake,
   ])
   tab.click("Fri")

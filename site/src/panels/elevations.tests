@@ -1,7 +1,7 @@
 import test_tabs { css, open_tab }
-import ../helpers { resume }
 import ../rules/solutions { solution }
 import ../rules/week { Day }
+import ../save_helpers { resume }
 
 with test_tabs
 

@@ -1,26 +1,25 @@
-import json
 import random
 import test_tabs { BrowserTab, css, open_tab, role }
 import ../helpers { wait_hours }
 import ../rules/night { Choice, Night }
 import ../rules/solutions { solution }
 import ../rules/week { Day }
+import ../save_helpers { Save, SavedPins, open_with, put_save, saved }
 
 with test_tabs
 
 const refused: Choice = :pair(:admiral, :biscuit)
 
-// The save is on Monday, with a record of 41, and has a pin on Tuesday.
-fn open_week(monday: List<Choice>, tuesday: List<Choice>) -> BrowserTab {
-  save = `{"day":"monday","choices":[["monday",MON],["tuesday",TUE]],"records":[["monday",41]],"pins":[["tuesday",{"rows":["swan"]}]]}`
-  tab = open_tab("/")
-  tab.store(
-    :unsent,
-    "diary",
-    save.replace("MON", json.encode(monday)).replace("TUE", json.encode(tuesday)),
-  )
-  tab.reload()
-  tab
+// This is on Monday, with a record of 41, and has a pin on Tuesday.
+fn week_of(monday: List<Choice>, tuesday: List<Choice>) -> Text {
+  save = Save {
+    day: :monday,
+    choices: [(:monday, monday), (:tuesday, tuesday)],
+    records: [(:monday, 41)],
+    pins: [(:tuesday, SavedPins { rows: [:swan] })],
+  }
+
+  save.text()
 }
 
 fn clock_and_notices(tab: BrowserTab) -> List<Text> { tab.texts(css("#clock, [role=alert]")) }
@@ -31,7 +30,7 @@ fn cut_short(day: Str, time: Str) -> List<Text> {
 
 test "a night that's cut short says so in plain sight, until a choice is made on it" {
   set_time_limit(120s)
-  tab = open_week([], [:wait, refused, :wait])
+  tab = open_with(week_of([], [:wait, refused, :wait]))
   tab.resize(390, 800)
   expect clock_and_notices(tab) == ["7 pm"]
   tab.click("Tue")
@@ -53,9 +52,9 @@ test "a night that's cut short says so in plain sight, until a choice is made on
 }
 
 test "a night can be cut short at its very start, or after its last hour" {
-  expect clock_and_notices(open_week([refused], [])) == cut_short("Monday", "7 pm")
-  expect clock_and_notices(open_week(List.filled(12, Choice.wait), [])) == ["7 am"]
-  expect clock_and_notices(open_week(List.filled(13, Choice.wait), []))
+  expect clock_and_notices(open_with(week_of([refused], []))) == cut_short("Monday", "7 pm")
+  expect clock_and_notices(open_with(week_of(List.filled(12, Choice.wait), []))) == ["7 am"]
+  expect clock_and_notices(open_with(week_of(List.filled(13, Choice.wait), [])))
     == cut_short("Monday", "7 am")
 }
 
@@ -74,16 +73,16 @@ test "whatever is saved and then done, there's a notice just while some of tonig
   days = [Day.monday, Day.tuesday]
 
   // Each night is part of its solution, and then a few of another night's choices.
-  var saved = List<List<Choice>>()
+  var nights = List<List<Choice>>()
   for day in days {
     (own, at) = (solution(day)[..dice.below(4) * dice.below(4)], dice.below(10))
-    saved.push(own + solution(:friday)[at..at + dice.below(5)])
+    nights.push(own + solution(:friday)[at..at + dice.below(5)])
   }
 
-  tab = open_week(saved[0], saved[1])
+  tab = open_with(week_of(nights[0], nights[1]))
   var tonight = 0, is_dismissed = [false, false]
   for _ in 0..16 {
-    (day, choices) = (days[tonight], copy saved[tonight])
+    (day, choices) = (days[tonight], copy nights[tonight])
     played = playable(day, choices)
     night = Night(day).after(played) else panic("those can be played")
     time = week.clock_time(night.hour)
@@ -110,31 +109,31 @@ test "whatever is saved and then done, there's a notice just while some of tonig
       :decline => for key in ["w", "escape"] { tab.press(key) }
       :choose => if night.hours_left() > 0 and not night.is_over {
         wait_hours(tab, 1)
-        saved[tonight] = played + [:wait]
+        nights[tonight] = played + [:wait]
       }
       :press_z => {
         tab.press("z")
-        if not played.is_empty() { saved[tonight] = played[..played.size - 1] }
+        if not played.is_empty() { nights[tonight] = played[..played.size - 1] }
       }
       :start_over => if not played.is_empty() {
         tab.click("Start over")
         tab.click("Begin again")
-        saved[tonight] = []
+        nights[tonight] = []
       }
     }
   }
 }
 
 test "Z, with nothing to take back, leaves the choices that couldn't be played and their notice" {
-  tab = open_week([refused, :wait], [])
-  save = tab.stored(:unsent, "diary")
+  tab = open_with(week_of([refused, :wait], []))
+  save = saved(tab)
   tab.press("z")
-  expect tab.stored(:unsent, "diary") == save
+  expect saved(tab) == save
   expect clock_and_notices(tab) == cut_short("Monday", "7 pm")
 }
 
 test "dismissing one night's notice leaves another's" {
-  tab = open_week([refused], [refused])
+  tab = open_with(week_of([refused], [refused]))
   tab.click("Dismiss")
   tab.click("Tue")
   expect clock_and_notices(tab) == cut_short("Tuesday", "7 pm")
@@ -146,9 +145,8 @@ test "in a narrow window, the longest notice covers nothing that's brought into 
   set_time_limit(120s)
   tab = open_tab("/")
   tab.resize(300, 400)
-  save = `{"day":"wednesday","choices":[["wednesday",CHOICES]]}`
   choices = List.filled(5, Choice.wait) + [refused]
-  tab.store(:unsent, "diary", save.replace("CHOICES", json.encode(choices)))
+  put_save(tab, Save { day: :wednesday, choices: [(:wednesday, choices)] }.text())
   expect clock_and_notices(tab) == cut_short("Wednesday", "midnight")
   tab.press("a")
   tab.hover(css("#pinned"))

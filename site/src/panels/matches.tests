@@ -1,5 +1,6 @@
 import test_tabs { css, open_tab }
 import ../helpers { cross, pick, wait_hours }
+import ../save_helpers { resume }
 
 with test_tabs
 
@@ -25,7 +26,7 @@ test "a mitten at the basket is told which yarn the floor still lacks" {
 
 test "a twin isn't promised when there's no time to drop its yarn" {
   tab = open_tab("/")
-  helpers.resume(tab, :monday, List.filled(11, :wait))
+  resume(tab, :monday, List.filled(11, :wait))
   pick(tab, "Gosling")
   expect tab.texts(css("#matches li")) == [] and tab.count(css("#lacking")) == 0
   expect tab.is_visible("Nobody, in the time that's left.")
@@ -39,7 +40,7 @@ test "a match's hours count the wait for the radiator, and say how long that is"
     (6, "Eider 6 rows, in 3 h"),
   )
   tab = open_tab("/")
-  helpers.resume(tab, :monday, List.filled(waits, :wait))
+  resume(tab, :monday, List.filled(waits, :wait))
   pick(tab, "Biscuit")
   expect tab.texts(css("#matches li"))[..3] == ["Fizz 6 rows, in 2 h", "Darn 6 rows, in 3 h", eider]
 }

@@ -2,6 +2,7 @@ import test_tabs { BrowserTab, css, open_tab, role }
 import ../helpers { cross, elevation, end_night, give_up, pair, pin, standings, wait_hours }
 import ../rules/mittens { Row }
 import ../rules/solutions { solution }
+import ../save_helpers { resume }
 
 with test_tabs
 
@@ -141,7 +142,7 @@ test "following Suggest on Wednesday keeps the hand at the hospital, for one row
 
 test "the morning says so if an ending was better for the pins, and the record ignores them" {
   tab = open_tab("/")
-  helpers.resume(tab, :wednesday, solution(:wednesday), pins: [:hospital])
+  resume(tab, :wednesday, solution(:wednesday), pins: [:hospital])
   end_night(tab)
   expect tab.texts(css("#score"))[0].ends_with(". An ending from dusk was better for these pins.")
   expect standings(tab) == ["forgotten"] and not helpers.mentions(tab, "hospital")
@@ -159,7 +160,7 @@ test "an ending with the same pins and more memories is better, and a pin out of
   )
 
   // On Friday no ending keeps Ines as well as Tobias, Mo and Ottilie.
-  helpers.resume(tab, :friday, [], pins: [:tobias, :mo, :ottilie, :ines])
+  resume(tab, :friday, [], pins: [:tobias, :mo, :ottilie, :ines])
   while tab.count(css("#morning")) == 0 {
     for key in ["s", "tab", "enter"] { tab.press(key) }
   }

@@ -1,5 +1,6 @@
-import test_tabs { BrowserTab, css, open_blank_tab, open_tab, role }
+import test_tabs { BrowserTab, css, open_tab, role }
 import ../helpers { best_ending, pin, standings }
+import ../save_helpers { old_area, open_with, play_unheard, save_before_pins, saved }
 
 with test_tabs
 
@@ -79,23 +80,17 @@ test "the keyboard keeps its place as a pin is moved up and removed" {
 test "tabs share the pins, and one that has fallen behind loses none of another's" {
   (tab, other) = (open_tab("/"), open_tab("/"))
   pin(tab, [:mo])
-  behind = tab.stored(:unsent, "diary")
   pin(other, [:kofi])
   expect names(tab) == ["The name Mo", "The name Kofi"] and names(other) == names(tab)
 
-  ahead = tab.stored(:unsent, "diary")
-  tab.store(:unsent, "diary", behind)
   helpers.pick(tab, "Gosling")
-  tab.store(:unsent, "diary", ahead, is_heard: false)
+  play_unheard(tab, third => pin(third, [:ruth]))
   tab.click("Pin The name Bea")
-  expect names(tab) == ["The name Mo", "The name Kofi", "The name Bea"]
+  expect names(tab) == ["The name Mo", "The name Kofi", "The name Ruth", "The name Bea"]
 }
 
 test "a save from before there were pins opens with its choices and best endings, and no notice" {
-  save = `{"day":"tuesday","choices":[["tuesday",["wait"]]],"records":[["monday",41]]}`
-  tab = open_blank_tab()
-  tab.store(:local, "diary", save)
-  tab.visit("/")
+  tab = open_with(save_before_pins, area: old_area)
   expect tab.has_text(css(".caption"), "Tuesday night") and tab.texts(css("#clock")) == ["8 pm"]
   expect tab.texts(role(:tab))[0] == "Mon 41" and names(tab) == [] and tab.count(role(:alert)) == 0
 }
@@ -251,16 +246,14 @@ test "the offer is still there on the stroke of seven with the night lost, and g
 test "an offer in a tab that has fallen behind replaces no pin, and gives none that it didn't show" {
   set_time_limit(120s)
   tab = open_tuesday_after_pinning_three()
-  behind = tab.stored(:unsent, "diary")
   (pinned_on, turned_to) = each(("Tue", "Tue"), ("Mon", "Tue"), ("Fri", "Wed"))
-  other = open_tab("/")
-  other.click(pinned_on)
-  pin(other, [:swan])
-  other.click(turned_to)
-  ahead = tab.stored(:unsent, "diary")
-  tab.store(:unsent, "diary", behind)
-  tab.store(:unsent, "diary", ahead, is_heard: false)
+  other = play_unheard(tab, it => {
+    it.click(pinned_on)
+    pin(it, [:swan])
+    it.click(turned_to)
+  })
+
   tab.click("Use Monday's pins")
-  expect tab.stored(:unsent, "diary") == ahead
+  expect saved(tab) == saved(other)
   expect names(tab) == names(other) and offered(tab) == offered(other)
 }

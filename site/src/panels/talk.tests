@@ -1,9 +1,10 @@
 import test_tabs { css, open_tab }
-import ../helpers { give_up, pick, resume, wait_hours }
+import ../helpers { give_up, pick, wait_hours }
 import ../rules/mittens { Mitten }
 import ../rules/night { Night }
 import ../rules/solutions { solution }
 import ../rules/week { Day }
+import ../save_helpers { resume }
 import ../story/giveaways { own_words_in, stems }
 
 with test_tabs

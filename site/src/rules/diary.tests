@@ -1,3 +1,4 @@
+import ../save_helpers { save_before_pins }
 import ./mittens { Row }
 import ./solutions { solution }
 
@@ -99,8 +100,7 @@ test "pins are saved with their own night, and outlast taking back and starting 
 }
 
 test "a save from before there were pins opens with none" {
-  save = `{"day":"tuesday","choices":[["tuesday",["wait"]]],"records":[["monday",41]]}`
-  diary = json.decode<Diary>(save)
+  diary = json.decode<Diary>(save_before_pins)
   expect diary.night().hour == 1 and diary.records.get(:monday) == 41
   expect Day.all.all(day => diary.pins_on(day).rows.is_empty())
 }
