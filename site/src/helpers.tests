@@ -91,3 +91,22 @@ pub fn end_night(tab: BrowserTab) {
   tab.click("Lie still for the caretaker")
   accept(tab, "Let morning come")
 }
+
+pub fn do_nothing() {}
+
+// Accepts every suggestion until morning, and calls `look` after each click or key.
+pub fn follow_suggest(tab: BrowserTab, by_keyboard: Bool = false, look: fn() = do_nothing) {
+  while tab.count(css("#morning")) == 0 {
+    if by_keyboard {
+      for key in ["s", "tab", "enter"] {
+        tab.press(key)
+        look()
+      }
+    } else {
+      tab.click("Suggest")
+      look()
+      accept(tab, css("#reckoning .primary"))
+      look()
+    }
+  }
+}

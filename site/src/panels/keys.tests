@@ -64,14 +64,11 @@ test "all through a night, whatever a tooltip says is in How to play too" {
   // The zoom buttons are Stet's own.
   tooltip = ":is([title]:not(#stage button), :has(> title))"
   var tooltips = Set<Text>()
-  while tab.count(css("#morning")) == 0 {
-    for key in ["s", "tab", "enter"] {
-      tab.press(key)
-      for element in helpers.selectors_in(tab, "body", tooltip) {
-        tooltips.add(tab.attribute(css(element), "title") else tab.name_of(css(element)))
-      }
+  helpers.follow_suggest(tab, by_keyboard: true, look: () => {
+    for element in helpers.selectors_in(tab, "body", tooltip) {
+      tooltips.add(tab.attribute(css(element), "title") else tab.name_of(css(element)))
     }
-  }
+  })
 
   expect not tooltips.is_empty()
   expect tooltips.keys().filter(words => not help.contains(words.lower_ascii())) == []

@@ -1,5 +1,7 @@
 import test_tabs { BrowserTab, css, open_tab, role }
-import ../helpers { cross, elevation, end_night, give_up, pair, pin, standings, wait_hours }
+import ../helpers {
+  cross, elevation, end_night, follow_suggest, give_up, pair, pin, standings, wait_hours,
+}
 import ../rules/mittens { Row }
 import ../rules/solutions { solution }
 import ../save_helpers { resume }
@@ -123,11 +125,10 @@ test "following Suggest on Wednesday keeps the hand at the hospital, for one row
   tab = open_tab("/")
   tab.click("Wed")
   pin(tab, [:hospital])
-  while tab.count(css("#morning")) == 0 {
-    expect helpers.best_ending(tab) == 37
-    tab.click("Suggest")
-    helpers.accept(tab, css("#reckoning .primary"))
-  }
+  expect helpers.best_ending(tab) == 37
+  follow_suggest(tab, look: () => {
+    expect helpers.best_ending(tab) == 37 or tab.count(css("#morning")) == 1
+  })
 
   expect tab.is_visible("All seven were kept.")
   expect tab.texts(css("#morning .name")) == ["The hand at the hospital"]
@@ -161,10 +162,7 @@ test "an ending with the same pins and more memories is better, and a pin out of
 
   // On Friday no ending keeps Ines as well as Tobias, Mo and Ottilie.
   resume(tab, :friday, [], pins: [:tobias, :mo, :ottilie, :ines])
-  while tab.count(css("#morning")) == 0 {
-    for key in ["s", "tab", "enter"] { tab.press(key) }
-  }
-
+  follow_suggest(tab, by_keyboard: true)
   expect standings(tab) == ["came through", "came through", "came through", "forgotten"]
   expect tab.texts(css("#score"))[0].ends_with(". No ending from dusk was better for these pins.")
 }

@@ -11,11 +11,17 @@ fn figures(tab: BrowserTab, selector: Str) -> List<Int> {
   tab.texts(css(selector)).map(text => text.cut(' ').0.to_int() else panic("there's no number"))
 }
 
-data Reading { hours_left: Int, in_mittens: Int, on_floor: Int }
+data Reading { hours_left: Int, in_mittens: Int, on_floor: Int, price: List<Text>, caveat: Text }
 
 fn reading(tab: BrowserTab) -> Reading {
   terms = figures(tab, "#tally .term")
-  Reading { hours_left: figures(tab, "#hours-left")[0], in_mittens: terms[0], on_floor: terms[1] }
+  Reading {
+    hours_left: figures(tab, "#hours-left")[0],
+    in_mittens: terms[0],
+    on_floor: terms[1],
+    price: tab.texts(css("#price")),
+    caveat: tab.texts(css("#caveat")).join(""),
+  }
 }
 
 fn remembered(tab: BrowserTab, name: Str) -> List<Text> {
@@ -28,19 +34,18 @@ test "every card of a night names the hours, the rows and the yarn that are then
   (day, twin_rows) = each(("Mon", 5), ("Tue", 6), ("Wed", 6), ("Thu", 6), ("Fri", 5))
   tab = open_tab("/")
   tab.click(day)
-  while tab.count(css("#morning")) == 0 {
-    before = reading(tab)
-    tab.click("Suggest")
-    (price, caveat) = (tab.texts(css("#price")), tab.texts(css("#caveat")).join(""))
-    expect reading(tab) == before
-    helpers.accept(tab, css("#reckoning .primary"))
+  var readings: List<Reading> = [reading(tab)]
+  helpers.follow_suggest(tab, look: () => readings.push(reading(tab)))
 
-    after = reading(tab)
+  // Every other reading was taken with a card up.
+  for i in 1..readings.size by 2 {
+    (before, card, after) = (readings[i - 1], readings[i], readings[i + 1])
+    expect Reading { ..card, price: [], caveat: "" } == before
     (hours, rows) = (before.hours_left - after.hours_left, before.in_mittens - after.in_mittens)
     paid = "Costs {hours.with_noun("hour", "hours")} and {rows.with_noun("row", "rows")}"
-    expect price == [paid.replace(" 0 hours", " no time").replace(" 0 rows", " no rows")]
+    expect card.price == [paid.replace(" 0 hours", " no time").replace(" 0 rows", " no rows")]
     yarn = before.on_floor + rows - after.on_floor
-    expect caveat.starts_with("It takes {yarn} rows of yarn off the floor.") == (yarn > 0)
+    expect card.caveat.starts_with("It takes {yarn} rows of yarn off the floor.") == (yarn > 0)
   }
 
   expect tab.is_visible("All seven were kept.") and figures(tab, "#tally .term")[2] == twin_rows
