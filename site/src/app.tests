@@ -1,7 +1,7 @@
 import test_tabs { css, open_tab, role }
 import ./helpers { cross, elevation, give_up, pick, wait_hours }
 import ./rules/solutions { solution }
-import ./save_helpers { put_save, resume, saved }
+import ./save_helpers { resume }
 
 with test_tabs
 
@@ -78,15 +78,6 @@ test "a choice that would doom someone says so beforehand" {
   expect tab.texts(css("#outlook")) == ["After this, there's no way to save all seven."]
 }
 
-test "the night outlasts a reload, and can be taken back" {
-  tab = open_tab("/")
-  give_up(tab, "Darn", "yellow")
-  tab.reload()
-  expect elevation(tab, "darn") == "PSSRGG"
-  tab.click("Take back")
-  expect elevation(tab, "darn") == "PYYSSRGG" and tab.is_disabled("Take back")
-}
-
 test "a cost is withdrawn when another tab changes the night under it" {
   (tab, other) = (open_tab("/"), open_tab("/"))
   pick(tab, "Fizz")
@@ -141,35 +132,6 @@ test "a double click shows a cost and doesn't accept it" {
   tab.double_click("Wait an hour")
   expect tab.texts(css("button:hover")) == ["Let the hour pass"]
   expect tab.texts(css("#clock")) == ["7 pm"] and tab.is_visible("Let the hour pass")
-}
-
-test "a save that can't be read starts a fresh night" {
-  tab = open_tab("/")
-  give_up(tab, "Darn", "yellow")
-  expect saved(tab) is not none
-  put_save(tab, `{"day":"someday"}`)
-  tab.reload()
-  expect elevation(tab, "darn") == "PYYSSRGG"
-}
-
-test "a save that's been cut short is announced, until a new game is saved" {
-  tab = open_tab("/")
-  expect tab.texts(role(:alert)) == []
-  tab.click("Tue")
-  wait_hours(tab, 2)
-  tab.reload()
-  expect tab.texts(role(:alert)) == []
-
-  save = saved(tab) else panic("no save")
-  put_save(tab, save.first_bytes(save.size - 3), is_heard: false)
-  tab.reload()
-  expect tab.has_text(css(".caption"), "Monday night") and tab.texts(css("#clock")) == ["7 pm"]
-  expect tab.texts(role(:alert)) == [helpers.lost_save_notice]
-
-  wait_hours(tab, 1)
-  expect tab.texts(role(:alert)) == []
-  tab.reload()
-  expect tab.texts(role(:alert)) == [] and tab.texts(css("#clock")) == ["8 pm"]
 }
 
 test "pressing things at random breaks nothing" {

@@ -30,6 +30,22 @@ pub fn selectors_in(tab: BrowserTab, parent: Str, kind: Str) -> List<Text> {
   found
 }
 
+// A selector for each thing that can be pressed. The zoom buttons are left out, since they're
+// Stet's own and need Chromium.
+pub fn controls_in(tab: BrowserTab) -> List<Text> {
+  pressable = ":is(button:not([disabled], #stage *), [role=tab], .stray, .length)"
+  selectors_in(tab, "body", pressable)
+}
+
+// A real click in the model would need Chromium, which is much slower.
+pub fn press_control(tab: BrowserTab, control: Str) {
+  if tab.count(css(control + ":is(#stage *)")) == 1 {
+    tab.fire_event(css(control), "click")
+  } else {
+    tab.click(css(control))
+  }
+}
+
 pub fn pick(tab: BrowserTab, name: Str) {
   if tab.texts(css("#in-hand h2")) != [name] { tab.click(css("#elevation-{name.lower_ascii()}")) }
 }

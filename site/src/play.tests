@@ -1,13 +1,9 @@
 // app.stet claims that only one button makes a choice. These press everything to see that it's so,
 // and that the choice is the one on the card. They find the buttons, so a new one is pressed too.
-import json
-import test_tabs { BrowserTab, css, open_tab, role, wait }
-import ./helpers { lost_save_notice }
+import test_tabs { BrowserTab, css, open_tab, wait }
+import ./helpers { controls_in, press_control }
 import ./rules/solutions { solution }
-import ./save_helpers {
-  both_areas, choices_saved, old_area, open_with, play_unheard, put_save, resume, save_before_pins,
-  save_with_pin, saved,
-}
+import ./save_helpers { choices_saved, play_unheard, put_save, resume, saved }
 
 with test_tabs
 
@@ -40,22 +36,6 @@ fn set_up(tab: BrowserTab, stage: Stage, desk: Desk) {
       tab.press(if stage == :too_late { "w" } else { "s" })
       helpers.read_card()
     }
-  }
-}
-
-// A selector for each thing that can be pressed. The zoom buttons are left out, since they're
-// Stet's own and need Chromium.
-fn controls_in(tab: BrowserTab) -> List<Text> {
-  pressable = ":is(button:not([disabled], #stage *), [role=tab], .stray, .length)"
-  helpers.selectors_in(tab, "body", pressable)
-}
-
-// A real click in the model would need Chromium, which is much slower.
-fn press_control(tab: BrowserTab, control: Str) {
-  if tab.count(css(control + ":is(#stage *)")) == 1 {
-    tab.fire_event(css(control), "click")
-  } else {
-    tab.click(css(control))
   }
 }
 
@@ -229,148 +209,4 @@ test "Start over spares what another tab chooses while its question is open" {
   helpers.give_up(other, "Fizz", "red")
   tab.click("Begin again")
   expect choices_saved(tab) == ["Everyone waits", "Fizz gives up the red stripe"]
-}
-
-fn game(tab: BrowserTab) -> List<Text> {
-  tab.texts(css("#clock, [role=tab]:first-child, [aria-selected=true], #pins .name, [role=alert]"))
-}
-
-test "an earlier version's save opens whole, and never replaces later play" {
-  tab = open_with(save_with_pin, area: old_area)
-  expect game(tab) == ["8 pm", "Mon 41", "Tue", "The swan"]
-
-  // Merely opening it saves nothing, which could be over play that a kill has yet to give back.
-  expect saved(tab) is none
-  tab.click("Take back")
-  tab.click("Remove pin 1, The swan")
-
-  // A tab that's still running the earlier version may save again.
-  put_save(tab, each(save_with_pin, save_before_pins, "damaged"), area: old_area)
-  expect game(tab) == ["7 pm", "Mon 41", "Tue"]
-  tab.reload()
-  expect game(tab) == ["7 pm", "Mon 41", "Tue"]
-}
-
-test "an earlier version's save doesn't stand in for a later one that can't be read" {
-  tab = open_with(save_with_pin, area: old_area)
-  tab.click("Take back")
-  put_save(tab, "damaged")
-  tab.reload()
-  expect game(tab) == ["7 pm", "Mon", lost_save_notice]
-  helpers.wait_hours(tab, 1)
-  expect game(tab) == ["8 pm", "Mon"]
-}
-
-test "the first save carries on from an earlier version's latest, even if this tab never heard" {
-  (tab, other) = (open_with(save_before_pins, area: old_area), open_tab("/"))
-  put_save(tab, save_with_pin, area: old_area, is_heard: each(true, false))
-  tab.click("Take back")
-  expect game(tab) == ["7 pm", "Mon 41", "Tue", "The swan"] and game(other) == game(tab)
-}
-
-test "an earlier version's save that's damaged under a tab is carried on from, or else announced" {
-  had_game = each(true, false)
-  tab = if had_game { open_with(save_before_pins, area: old_area) } else { open_tab("/") }
-  put_save(tab, "damaged", area: old_area, is_heard: false)
-  helpers.wait_hours(tab, 1)
-  if had_game {
-    expect game(tab) == ["9 pm", "Mon 41", "Tue"]
-  } else {
-    expect game(tab) == ["7 pm", "Mon", lost_save_notice]
-  }
-}
-
-test "wherever a save is damaged, there's a notice just when it can't be read" {
-  set_time_limit(180s)
-  (tab, area) = (open_tab("/"), each(both_areas))
-  for at in 0..=save_before_pins.size {
-    start = save_before_pins.first_bytes(at)
-    for save in [start, start + "0" + save_before_pins[at..]] {
-      // Clearing the save leaves the tab with no game, and is much quicker than a reload.
-      put_save(tab, none, area: area)
-      put_save(tab, save, area: area)
-      if json.try_decode<Diary>(save) is none {
-        expect tab.texts(role(:alert)) == [lost_save_notice]
-        expect tab.has_text(css(".caption"), "Monday night") and tab.texts(role(:tab))[0] == "Mon"
-      } else {
-        expect tab.texts(role(:alert)) == []
-      }
-    }
-  }
-}
-
-test "no button saves a fresh week over a damaged save that this tab never heard of" {
-  set_time_limit(720s)
-  tab = open_tab("/")
-  tab.press("w")
-  for control in controls_in(tab) {
-    helpers.read_card()
-    put_save(tab, "damaged", is_heard: false)
-    saves = tab.count(css(control + ":is(.primary, [aria-selected=false])")) == 1
-    press_control(tab, control)
-    expect saved(tab) == "damaged"
-    if saves { expect tab.texts(role(:alert)) == [lost_save_notice] }
-
-    put_save(tab, none)
-    tab.reload()
-    tab.press("w")
-  }
-}
-
-test "a dismissed notice stays away, until the page starts afresh again" {
-  tab = open_with("damaged", area: each(both_areas))
-  tab.click("Dismiss")
-  tab.press("d")
-  expect tab.texts(role(:alert)) == [] and tab.texts(css("#in-hand h2")) == ["Darn"]
-  tab.reload()
-  expect tab.texts(role(:alert)) == [lost_save_notice]
-  tab.click("Dismiss")
-  helpers.wait_hours(tab, 1)
-  expect choices_saved(tab) == ["Everyone waits"] and tab.texts(role(:alert)) == []
-}
-
-test "the notice outlasts a save that fails, and goes when any tab saves" {
-  (tab, other) = (open_with("damaged", area: each(both_areas)), open_tab("/"))
-  tab.set_storage_full(true)
-  helpers.wait_hours(tab, 1)
-  expect tab.is_visible(lost_save_notice) and other.is_visible(lost_save_notice)
-  tab.set_storage_full(false)
-  helpers.wait_hours(tab, 1)
-  expect not tab.is_visible(lost_save_notice) and not other.is_visible(lost_save_notice)
-}
-
-test "a tab that still has the game doesn't start afresh, or say that it does" {
-  tab = open_with(each(save_before_pins, "damaged"))
-  resume(tab, :monday, [:wait])
-  put_save(tab, "damaged", is_heard: each(true, false))
-  expect tab.texts(role(:alert)) == []
-  helpers.wait_hours(tab, 1)
-  expect choices_saved(tab).size == 2 and tab.texts(role(:alert)) == []
-}
-
-type Discovery = hearing | reloading | choosing
-
-test "the notice is in plain sight wherever the page was scrolled to, and has its own room" {
-  set_time_limit(120s)
-  (width, height) = each((320, 568), (390, 800), (800, 390), (1440, 900))
-  tab = open_tab("/")
-  tab.resize(width, height)
-  tab.hover("Suggest")
-  found_by = each(Discovery.all)
-  put_save(tab, "damaged", is_heard: found_by == :hearing)
-  match found_by {
-    :hearing => {}
-    :reloading => tab.reload()
-    :choosing => helpers.wait_hours(tab, 1)
-  }
-
-  wait(1s)
-
-  box = tab.bounding_box(role(:alert))
-  expect box.y >= 0.0 and box.y + box.height <= F64(height)
-  expect not tab.overflows_horizontally(css("html"))
-
-  tab.hover(css("h1"))
-  notice = tab.bounding_box(css("#lost-save"))
-  expect tab.bounding_boxes(css("#masthead, .drawing-sheet")).all(it => not it.overlaps(notice))
 }

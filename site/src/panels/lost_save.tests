@@ -1,12 +1,108 @@
+// The notice of a save that can't be read, and then the notice of a night that's cut short.
+import json
 import random
-import test_tabs { BrowserTab, css, open_tab, role }
-import ../helpers { wait_hours }
+import test_tabs { BrowserTab, css, open_tab, role, wait }
+import ../helpers { lost_save_notice, wait_hours }
+import ../rules/diary { Diary }
 import ../rules/night { Choice, Night }
 import ../rules/solutions { solution }
 import ../rules/week { Day }
-import ../save_helpers { Save, SavedPins, open_with, put_save, saved }
+import ../save_helpers {
+  Save, SavedPins, both_areas, choices_saved, open_with, put_save, save_before_pins, saved,
+}
 
 with test_tabs
+
+test "a save that can't be read starts a fresh week, and says so until a new game is saved" {
+  tab = open_tab("/")
+  expect tab.texts(role(:alert)) == []
+  tab.click("Tue")
+  helpers.give_up(tab, "Darn", "yellow")
+  wait_hours(tab, 2)
+  tab.reload()
+  expect tab.texts(role(:alert)) == []
+
+  // One is truncated, and the other is good JSON but no game.
+  save = saved(tab) else panic("no save")
+  put_save(tab, each(save.first_bytes(save.size - 3), `{"day":"someday"}`), is_heard: false)
+  tab.reload()
+  expect tab.has_text(css(".caption"), "Monday night") and tab.texts(css("#clock")) == ["7 pm"]
+  expect helpers.elevation(tab, "darn") == "PYYSSRGG"
+  expect tab.texts(role(:alert)) == [lost_save_notice]
+
+  wait_hours(tab, 1)
+  expect tab.texts(role(:alert)) == []
+  tab.reload()
+  expect tab.texts(role(:alert)) == [] and tab.texts(css("#clock")) == ["8 pm"]
+}
+
+test "wherever a save is damaged, there's a notice just when it can't be read" {
+  set_time_limit(180s)
+  (tab, area) = (open_tab("/"), each(both_areas))
+  for at in 0..=save_before_pins.size {
+    start = save_before_pins.first_bytes(at)
+    for save in [start, start + "0" + save_before_pins[at..]] {
+      // Clearing the save leaves the tab with no game, and is much quicker than a reload.
+      put_save(tab, none, area: area)
+      put_save(tab, save, area: area)
+      if json.try_decode<Diary>(save) is none {
+        expect tab.texts(role(:alert)) == [lost_save_notice]
+        expect tab.has_text(css(".caption"), "Monday night") and tab.texts(role(:tab))[0] == "Mon"
+      } else {
+        expect tab.texts(role(:alert)) == []
+      }
+    }
+  }
+}
+
+test "a dismissed notice stays away, until the page starts afresh again" {
+  tab = open_with("damaged", area: each(both_areas))
+  tab.click("Dismiss")
+  tab.press("d")
+  expect tab.texts(role(:alert)) == [] and tab.texts(css("#in-hand h2")) == ["Darn"]
+  tab.reload()
+  expect tab.texts(role(:alert)) == [lost_save_notice]
+  tab.click("Dismiss")
+  wait_hours(tab, 1)
+  expect choices_saved(tab) == ["Everyone waits"] and tab.texts(role(:alert)) == []
+}
+
+test "the notice outlasts a save that fails, and goes when any tab saves" {
+  (tab, other) = (open_with("damaged", area: each(both_areas)), open_tab("/"))
+  tab.set_storage_full(true)
+  wait_hours(tab, 1)
+  expect tab.is_visible(lost_save_notice) and other.is_visible(lost_save_notice)
+  tab.set_storage_full(false)
+  wait_hours(tab, 1)
+  expect not tab.is_visible(lost_save_notice) and not other.is_visible(lost_save_notice)
+}
+
+type Discovery = hearing | reloading | choosing
+
+test "the notice is in plain sight wherever the page was scrolled to, and has its own room" {
+  set_time_limit(120s)
+  (width, height) = each((320, 568), (390, 800), (800, 390), (1440, 900))
+  tab = open_tab("/")
+  tab.resize(width, height)
+  tab.hover("Suggest")
+  found_by = each(Discovery.all)
+  put_save(tab, "damaged", is_heard: found_by == :hearing)
+  match found_by {
+    :hearing => {}
+    :reloading => tab.reload()
+    :choosing => wait_hours(tab, 1)
+  }
+
+  wait(1s)
+
+  box = tab.bounding_box(role(:alert))
+  expect box.y >= 0.0 and box.y + box.height <= F64(height)
+  expect not tab.overflows_horizontally(css("html"))
+
+  tab.hover(css("h1"))
+  notice = tab.bounding_box(css("#lost-save"))
+  expect tab.bounding_boxes(css("#masthead, .drawing-sheet")).all(it => not it.overlaps(notice))
+}
 
 const refused: Choice = :pair(:admiral, :biscuit)
 

@@ -1,6 +1,6 @@
 import test_tabs { BrowserTab, css, open_tab, role }
 import ../helpers { best_ending, pin, standings }
-import ../save_helpers { old_area, open_with, play_unheard, save_before_pins, saved }
+import ../save_helpers { play_unheard, saved }
 
 with test_tabs
 
@@ -87,12 +87,6 @@ test "tabs share the pins, and one that has fallen behind loses none of another'
   play_unheard(tab, third => pin(third, [:ruth]))
   tab.click("Pin The name Bea")
   expect names(tab) == ["The name Mo", "The name Kofi", "The name Ruth", "The name Bea"]
-}
-
-test "a save from before there were pins opens with its choices and best endings, and no notice" {
-  tab = open_with(save_before_pins, area: old_area)
-  expect tab.has_text(css(".caption"), "Tuesday night") and tab.texts(css("#clock")) == ["8 pm"]
-  expect tab.texts(role(:tab))[0] == "Mon 41" and names(tab) == [] and tab.count(role(:alert)) == 0
 }
 
 const three: List<Row> = [:hospital, :sledding, :mo]
