@@ -40,6 +40,17 @@ test "a choice that's declined, or left for another mitten, costs nothing" {
   expect elevation(tab, "eider") == "SSPRNNGG" and tab.texts(css("#clock")) == ["7 pm"]
 }
 
+test "Take back withdraws a card, and leaves its mitten in hand" {
+  tab = open_tab("/")
+  wait_hours(tab, 1)
+  pick(tab, "Eider")
+  tab.click("Give up the red stripe")
+  expect tab.count(css("#reckoning")) == 1
+  tab.click("Take back")
+  expect tab.texts(css("#clock")) == ["7 pm"] and tab.count(css("#reckoning")) == 0
+  expect tab.texts(css("#in-hand h2")) == ["Eider"] and tab.count(css(".stripe li")) == 8
+}
+
 test "the radiator takes a name while it's hot, and spares whoever waits" {
   set_time_limit(120s)
   tab = open_tab("/")

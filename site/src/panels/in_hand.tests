@@ -38,6 +38,17 @@ test "an eighth pin is refused with the reason, until one is removed" {
   expect marked(tab).size == 7 and marked(tab).has("The plastic bracelet")
 }
 
+test "the reason for refusing a pin goes when another mitten is picked" {
+  tab = open_tab("/")
+  seven: List<Row> = [:ines, :waiting_room, :pillow, :hospital, :good_news, :snowflake, :cocoa]
+  pin(tab, seven + [:bracelet])
+  expect tab.texts(css("li:has(#pin-refused) > *"))
+    == ["The plastic bracelet", "A night can only have seven pins. Remove one first."]
+  for name in ["Darn", "Eider"] { helpers.pick(tab, name) }
+  expect tab.texts(css("#in-hand h2")) == ["Eider"] and tab.texts(role(:alert)) == []
+  expect tab.texts(css("#pins .name")) == seven.map(row => "{row.memory}")
+}
+
 test "a pinned row's yarn carries no pin into the twin" {
   tab = open_tab("/")
   pin(tab, [:battle])

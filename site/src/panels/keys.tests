@@ -19,6 +19,27 @@ test "a choice can be made, and taken back, from the keyboard" {
   expect elevation(tab, "eider") == "SSPRNNGG"
 }
 
+test "a held Z takes back just one choice" {
+  tab = open_tab("/")
+  helpers.wait_hours(tab, 3)
+  expect tab.texts(css("#clock")) == ["10 pm"]
+  tab.key_down("z")
+  for _ in 0..3 { tab.key_repeat("z") }
+  tab.key_up("z")
+  expect tab.texts(css("#clock")) == ["9 pm"]
+}
+
+test "the shortcuts do nothing behind Start over's question, and Escape closes it" {
+  tab = open_tab("/")
+  helpers.wait_hours(tab, 2)
+  tab.click("Start over")
+  for key in ["z", "w"] { tab.press(key) }
+  expect tab.count(role(:dialog)) == 1
+  expect tab.texts(css("#clock")) == ["9 pm"] and tab.count(css("#reckoning")) == 0
+  tab.press("escape")
+  expect tab.count(role(:dialog)) == 0 and tab.texts(css("#clock")) == ["9 pm"]
+}
+
 test "Escape declines the cost first, and then puts the mitten down" {
   tab = open_tab("/")
   tab.press("g")

@@ -8,7 +8,8 @@ import ../rules/night { Choice, Night }
 import ../rules/solutions { solution }
 import ../rules/week { Day }
 import ../save_helpers {
-  Save, SavedPins, both_areas, choices_saved, open_with, put_save, save_before_pins, saved,
+  Save, SavedPins, both_areas, choices_saved, old_area, open_with, put_save, save_before_pins,
+  saved,
 }
 
 with test_tabs
@@ -235,6 +236,40 @@ test "dismissing one night's notice leaves another's" {
   expect clock_and_notices(tab) == cut_short("Tuesday", "7 pm")
   tab.click(css("[role=tab]:first-child"))
   expect clock_and_notices(tab) == ["7 pm"]
+}
+
+fn open_old_tuesday_cut_short() -> BrowserTab {
+  save = Save {
+    day: :tuesday,
+    choices: [(:tuesday, [:wait, refused, :wait])],
+    records: [(:monday, 41)],
+  }
+
+  open_with(save.text(), area: old_area)
+}
+
+test "an old save's night stays cut short when a pin carries it over, until Take back" {
+  tab = open_old_tuesday_cut_short()
+  expect clock_and_notices(tab) == cut_short("Tuesday", "8 pm")
+  helpers.pin(tab, [:swan])
+  tab.reload()
+  expect clock_and_notices(tab) == cut_short("Tuesday", "8 pm")
+  expect tab.texts(css("#pins .name")) == ["The swan"]
+
+  tab.click("Take back")
+  expect clock_and_notices(tab) == ["7 pm"]
+  tab.reload()
+  expect clock_and_notices(tab) == ["7 pm"]
+  expect tab.texts(role(:tab))[0] == "Mon 41" and tab.texts(css("#pins .name")) == ["The swan"]
+}
+
+test "dismissing a night's notice hides it in one tab, and a choice ends it in all" {
+  (first, second) = (open_old_tuesday_cut_short(), open_tab("/"))
+  second.click("Dismiss")
+  expect clock_and_notices(first) == cut_short("Tuesday", "8 pm")
+  expect clock_and_notices(second) == ["8 pm"]
+  wait_hours(second, 1)
+  expect clock_and_notices(first) == ["9 pm"] and clock_and_notices(second) == ["9 pm"]
 }
 
 test "in a narrow window, the longest notice covers nothing that's brought into view" {

@@ -78,6 +78,40 @@ test "at seven the singles are thrown out, after a warning, and the pairs are ke
   expect tab.texts(role(:tab)).first() == "Mon" and not tab.is_visible("On to Tuesday night")
 }
 
+test "a night that leaves one mitten single sets no record, and its report gives way to a mitten" {
+  set_time_limit(120s)
+  tab = open_tab("/")
+  pair_six_on_monday(tab)
+  wait_hours(tab, 5)
+  tab.click("Lie still for the caretaker")
+  expect tab.texts(css("#price, #outlook"))
+    == ["Costs no time and no rows", "Admiral will be thrown out."]
+  helpers.accept(tab, "Let morning come")
+  report = tab.texts(css("#morning h2, #score"))
+  expect report == [
+    "Admiral was thrown out.",
+    "36 of 56 memories came through, with 6 of the 7 children's names. There is a way to save everyone.",
+  ]
+  expect tab.texts(role(:tab))[0] == "Mon"
+
+  tab.click(css("#elevation-darn"))
+  expect tab.texts(css("#in-hand h2")) == ["Darn"] and tab.count(css("#morning")) == 0
+  tab.click(css("#elevation-darn"))
+  expect tab.texts(css("#morning h2, #score")) == report and tab.count(css("#in-hand")) == 0
+}
+
+test "Thursday leads on to Friday, which leads nowhere, and each has its own record" {
+  set_time_limit(120s)
+  tab = open_tab("/")
+  tab.click("Thu")
+  follow_suggest(tab)
+  expect tab.texts(css("#morning button")) == ["On to Friday night"]
+  tab.click("On to Friday night")
+  follow_suggest(tab)
+  expect tab.texts(role(:tab)) == ["Mon", "Tue", "Wed", "Thu 38", "Fri 35"]
+  expect tab.texts(css("#morning button")) == []
+}
+
 test "each night keeps its own progress, and starting over asks first" {
   set_time_limit(120s)
   tab = open_tab("/")
