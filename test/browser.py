@@ -166,6 +166,14 @@ class Browser:
             self.answer(call)
 
 
+def run_checks(*checks):
+    """Gives each check a new browser, and stops at the first that fails."""
+    for check in checks:
+        print(check.__name__, flush=True)
+        with Browser() as browser:
+            check(browser)
+
+
 def button(label):
     """A script that gives the button with this label."""
     return f"""[...document.querySelectorAll("button")]

@@ -2,7 +2,7 @@
 """With forced colors on, light or dark, wool keeps its color. This reads the screen's pixels."""
 import json
 
-from browser import Browser, button, expect
+from browser import button, expect, run_checks
 
 WOOL = {
     "red": "dc2f2a", "yellow": "f5bb2e", "green": "3f9a5c",
@@ -26,6 +26,25 @@ CONTRAST = """(pixels => {
     const lights = pixels.map(([r, g, b]) => 0.2126 * linear(r) + 0.7152 * linear(g) + 0.0722 * linear(b))
     return (Math.max(...lights) + 0.05) / (Math.min(...lights) + 0.05)
 })"""
+
+# For each element that's in any wool, its name, and how many of its pixels have that wool's color.
+WOOL_SHOWN = """it => {
+    const hex = getComputedStyle(it).getPropertyValue("--wool").slice(1)
+    const wool = hex.match(/../g).map(pair => parseInt(pair, 16))
+    const isWool = pixel => pixel.every((part, i) => Math.abs(part - wool[i]) < 16)
+    const box = it.getBoundingClientRect()
+    box.height += it.matches("span") ? 4 : 0  // An underline hangs below its words.
+    return [`${it.localName}.${it.classList}`, pixelsIn(box).filter(isWool).length]
+}"""
+
+# An element's own words, if they're hard to read.
+FAINT_WORDS = f"""it => [...it.childNodes].filter(node => {{
+    const range = new Range()
+    range.selectNode(node)
+    const box = range.getBoundingClientRect()
+    return /\\w\\w/.test(node.nodeType == Node.TEXT_NODE ? node.data : "")
+        && box.width > 0 && {CONTRAST}(pixelsIn(box)) < 4.5
+}}).map(node => node.data)"""
 
 
 def look(browser, theme, pointing_at=None):
@@ -60,7 +79,23 @@ def wool(browser, selector):
     return [names.get(bytes(pixel).hex()) for pixel in spots(browser, selector)]
 
 
-with Browser() as browser:
+def faults(browser, when, pointing_at=None):
+    """Wool that shows with forced colors off and not with them on, and words that can't be read."""
+    in_wool = "[class*=wool-], [class*=wool-]:not(svg *) :is(button, span)"
+    look(browser, None, pointing_at)
+    usual = for_each(browser, in_wool, WOOL_SHOWN)
+    found = set()
+    for theme in "light", "dark":
+        look(browser, theme, pointing_at)
+        for (name, had), (_, has) in zip(usual, for_each(browser, in_wool, WOOL_SHOWN)):
+            if had >= 6 and has < had / 2:
+                found.add(f"{when}, {theme}: {name.split('wool-')[0]}")
+        for words in for_each(browser, "main :not(svg *, :disabled, .sr-only)", FAINT_WORDS):
+            found |= {f"{when}, {theme}: “{it}”" for it in words}
+    return sorted(found)
+
+
+def the_wool_the_name_and_the_hours_are_plain(browser):
     # Nothing scrolls out of sight in a window this tall.
     browser.resize(1440, 2400)
     for theme in "light", "dark":
@@ -88,43 +123,7 @@ with Browser() as browser:
         browser.press("Take back")
 
 
-# For each element that's in any wool, its name, and how many of its pixels have that wool's color.
-WOOL_SHOWN = """it => {
-    const hex = getComputedStyle(it).getPropertyValue("--wool").slice(1)
-    const wool = hex.match(/../g).map(pair => parseInt(pair, 16))
-    const isWool = pixel => pixel.every((part, i) => Math.abs(part - wool[i]) < 16)
-    const box = it.getBoundingClientRect()
-    box.height += it.matches("span") ? 4 : 0  // An underline hangs below its words.
-    return [`${it.localName}.${it.classList}`, pixelsIn(box).filter(isWool).length]
-}"""
-
-# An element's own words, if they're hard to read.
-FAINT_WORDS = f"""it => [...it.childNodes].filter(node => {{
-    const range = new Range()
-    range.selectNode(node)
-    const box = range.getBoundingClientRect()
-    return /\\w\\w/.test(node.nodeType == Node.TEXT_NODE ? node.data : "")
-        && box.width > 0 && {CONTRAST}(pixelsIn(box)) < 4.5
-}}).map(node => node.data)"""
-
-
-def faults(browser, when, pointing_at=None):
-    """Wool that shows with forced colors off and not with them on, and words that can't be read."""
-    in_wool = "[class*=wool-], [class*=wool-]:not(svg *) :is(button, span)"
-    look(browser, None, pointing_at)
-    usual = for_each(browser, in_wool, WOOL_SHOWN)
-    found = set()
-    for theme in "light", "dark":
-        look(browser, theme, pointing_at)
-        for (name, had), (_, has) in zip(usual, for_each(browser, in_wool, WOOL_SHOWN)):
-            if had >= 6 and has < had / 2:
-                found.add(f"{when}, {theme}: {name.split('wool-')[0]}")
-        for words in for_each(browser, "main :not(svg *, :disabled, .sr-only)", FAINT_WORDS):
-            found |= {f"{when}, {theme}: “{it}”" for it in words}
-    return sorted(found)
-
-
-with Browser() as browser:
+def no_wool_fades_and_no_words_are_faint(browser):
     browser.resize(1440, 2400)
     browser.visit()
     browser.press("Admiral", "Give up the red stripe", "Unravel")
@@ -144,3 +143,6 @@ with Browser() as browser:
     is_shown = [bool(browser.texts(it)) for it in (".gap", ".rubbed-out", "#morning")]
     expect(is_shown, [True, True, True], "What's been forgotten by morning")
     expect(found, [], "With forced colors on")
+
+
+run_checks(the_wool_the_name_and_the_hours_are_plain, no_wool_fades_and_no_words_are_faint)

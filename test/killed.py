@@ -3,39 +3,9 @@
 import json
 import time
 
-from browser import Browser, expect
+from browser import expect, run_checks
 
 GAME = "#clock, [role=tab], #pins .name, #morning h2, [role=alert]"
-
-
-def kill_and_reopen(browser):
-    time.sleep(3)
-    browser.kill()
-    browser.start()
-    browser.visit()
-
-
-def game(browser):
-    return browser.texts("[aria-selected=true]") + browser.texts(GAME)
-
-
-def expect_soon(browser, wanted, when):
-    deadline = time.monotonic() + 10
-    while game(browser) != wanted and time.monotonic() < deadline:
-        time.sleep(0.1)
-    expect(game(browser), wanted, when)
-
-
-with Browser() as browser:
-    browser.visit()
-    browser.press("Eider", "Pin The hand at the hospital")
-    while not browser.texts("#morning"):
-        browser.press("Suggest")
-        browser.press(*browser.texts("#reckoning .primary"))
-    kill_and_reopen(browser)
-    morning = ["Mon 41", "7 am", "Mon 41", "Tue", "Wed", "Thu", "Fri", "All seven were kept."]
-    expect_soon(browser, [*morning, "The hand at the hospital"], "After a kill on Monday morning")
-    expect(browser.texts("#pins .standing"), ["came through"], "After a kill on Monday morning")
 
 # Earlier versions kept this in localStorage alone.
 OLD_SAVE = {
@@ -62,7 +32,38 @@ HASTY_PRESS = """new MutationObserver((_, observer) => {
     if (friday) { observer.disconnect(); friday.click() }
 }).observe(document, {subtree: true, childList: true})"""
 
-with Browser() as browser:
+
+def kill_and_reopen(browser):
+    time.sleep(3)
+    browser.kill()
+    browser.start()
+    browser.visit()
+
+
+def game(browser):
+    return browser.texts("[aria-selected=true]") + browser.texts(GAME)
+
+
+def expect_soon(browser, wanted, when):
+    deadline = time.monotonic() + 10
+    while game(browser) != wanted and time.monotonic() < deadline:
+        time.sleep(0.1)
+    expect(game(browser), wanted, when)
+
+
+def a_whole_night_outlasts_a_kill(browser):
+    browser.visit()
+    browser.press("Eider", "Pin The hand at the hospital")
+    while not browser.texts("#morning"):
+        browser.press("Suggest")
+        browser.press(*browser.texts("#reckoning .primary"))
+    kill_and_reopen(browser)
+    morning = ["Mon 41", "7 am", "Mon 41", "Tue", "Wed", "Thu", "Fri", "All seven were kept."]
+    expect_soon(browser, [*morning, "The hand at the hospital"], "After a kill on Monday morning")
+    expect(browser.texts("#pins .standing"), ["came through"], "After a kill on Monday morning")
+
+
+def every_change_to_an_old_save_outlasts_a_kill(browser):
     browser.visit("/licenses.txt")
     browser.run(f"localStorage.diary = JSON.stringify({json.dumps(OLD_SAVE)})")
     browser.quit()
@@ -83,3 +84,6 @@ with Browser() as browser:
     browser.call("Page.addScriptToEvaluateOnNewDocument", source=HASTY_PRESS)
     browser.visit()
     expect_soon(browser, ["Tue", "9 pm", *WEEK, PIN], "After a kill and a hasty press")
+
+
+run_checks(a_whole_night_outlasts_a_kill, every_change_to_an_old_save_outlasts_a_kill)

@@ -1,5 +1,5 @@
 // A press accepts a card only if it began after the card was on the screen. A test's tab draws at
-// once, so test/presses.py has the devices that are slow to.
+// once, so test/early_press.py has the devices that are slow to.
 import test_tabs { css, open_tab, wait }
 import ../helpers
 import ../play { choosing_stages, set_up }

@@ -1,9 +1,10 @@
 #!/usr/bin/env python3
-"""However a page stalls, a press counts by when it began, and not by when the page hears of it."""
+"""On a slow device, a press accepts a card only if it began after the card was on the screen."""
 import time
 
-from browser import Browser, button, expect
+from browser import button, expect, run_checks
 
+SUGGEST_AT = {"x": 238, "y": 753}
 ACCEPT = "document.querySelector('#reckoning .primary')"
 OPENERS = {
     "Suggest": button("Suggest"),
@@ -40,7 +41,37 @@ def is_accepted(browser):
     return browser.texts("#clock") == ["8 pm"]
 
 
-with Browser() as browser:
+def night(browser):
+    can_take_back = not browser.run(f"{button('Take back')}.disabled")
+    return browser.texts("#clock, #proposal"), can_take_back
+
+
+def a_double_tap_on_suggest_brings_up_a_card_that_waits(browser):
+    browser.resize(390, 800, is_phone=True)
+    for slowdown in 1, 4, 6, 8:
+        for gap in 0.15, 0.25:
+            when = f"Slowed {slowdown} times, with {gap} s between taps"
+            browser.visit()
+            box = browser.run(f"{button('Suggest')}.getBoundingClientRect().toJSON()")
+            browser.run(f"scrollBy(0, {box['y'] + box['height'] / 2 - SUGGEST_AT['y']})")
+            time.sleep(0.3)
+
+            browser.call("Emulation.setCPUThrottlingRate", rate=slowdown)
+            browser.tap(SUGGEST_AT, [0, gap])
+            browser.wait_for_drawing()
+            time.sleep(1)
+            expect(night(browser), (["7 pm", "Admiral crosses to the stool"], False), when)
+
+            # The same tap now counts, which also shows that Unravel was under the finger.
+            browser.tap(SUGGEST_AT, [0])
+            browser.wait_until("!document.querySelector('#proposal')")
+            expect(night(browser), (["8 pm"], True), when)
+
+            browser.call("Emulation.setCPUThrottlingRate", rate=1)
+            browser.press("Take back")
+
+
+def a_press_counts_by_when_it_began_however_the_page_stalls(browser):
     browser.resize(390, 800, is_phone=True)
     ways = [(by, stall) for by in ("finger", "mouse") for stall in (BEFORE_DRAWING, WHILE_DRAWING)]
     for i, opener in enumerate(OPENERS):
@@ -56,3 +87,9 @@ with Browser() as browser:
         browser.tap(point, [0.7], by)
         expect(is_accepted(browser), True, f"A {by} came down 0.7 s after the card")
         browser.press("Take back")
+
+
+run_checks(
+    a_double_tap_on_suggest_brings_up_a_card_that_waits,
+    a_press_counts_by_when_it_began_however_the_page_stalls,
+)
