@@ -34,7 +34,7 @@
 }
 
 /* Whatever is scrolled into view stops short of the notice. */
-html:has(#lost-save) { scroll-padding-top: 7rem }
+html:has(#save-notice) { scroll-padding-top: 7rem }
 
 body {
   background: var(--sheet);

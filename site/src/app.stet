@@ -6,10 +6,10 @@ import ./drawing/model { Model }
 import ./panels/desk { Desk }
 import ./panels/elevations { Elevations }
 import ./panels/keys
-import ./panels/lost_save { LostSave }
 import ./panels/masthead { Masthead }
 import ./panels/pinned { Pinned }
 import ./panels/reckoning { Reckoning }
+import ./panels/save_notice { SaveNotice }
 import ./panels/talk { Talk }
 import ./play
 import ./rules/diary { Diary }
@@ -28,7 +28,7 @@ claim never uses Diary.use_earlier_pins except [pinned.PinOffer]
 view Page() {
   <main class="light" on.keydown={keys.press(event)}>
     <Masthead/>
-    <LostSave/>
+    <SaveNotice/>
     <tabs.Panel id="week" class="drawing-sheet">
       <Model/>
       <Elevations/>

@@ -65,7 +65,7 @@ test "the radiator takes a name while it's hot, and spares whoever waits" {
   expect elevation(tab, "biscuit") == "YYSSRNN"
 }
 
-test "two mittens are offered as a pair only once they match" {
+test "two mittens can be paired only once they match" {
   tab = open_tab("/")
   cross(tab, "Fizz", "sill")
   expect not tab.is_visible("Biscuit and Fizz become a pair")

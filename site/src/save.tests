@@ -20,7 +20,7 @@ fn game(tab: BrowserTab) -> List<Text> {
   tab.texts(css("#clock, [role=tab]:first-child, [aria-selected=true], #pins .name, [role=alert]"))
 }
 
-test "a save from before there were pins opens with its choices and best endings, and no notice" {
+test "a save from before there were pins opens with its choices and records, and no notice" {
   tab = open_with(save_before_pins, area: old_area)
   expect tab.has_text(css(".caption"), "Tuesday night") and tab.texts(css("#clock")) == ["8 pm"]
   expect tab.texts(role(:tab))[0] == "Mon 41"

@@ -106,7 +106,7 @@ pub view Strays() {
   live tags = large_tags(play.tonight)
 
   for mitten in Mitten.all {
-    <Standing
+    <ModelMitten
       id="stray-{mitten.name}"
       name={mitten.title}
       rows={play.tonight.wool.rows_of(mitten)}
@@ -121,7 +121,7 @@ pub view Strays() {
     />
   }
   if play.tonight.twinned() is some(mitten) {
-    <Standing
+    <ModelMitten
       id="stray-twin"
       class="safe"
       name={twin_name}
@@ -132,7 +132,7 @@ pub view Strays() {
   }
 }
 
-view Standing(name: Str, rows: List<Row>, stance: Stance, large_tag: Point, ...g) {
+view ModelMitten(name: Str, rows: List<Row>, stance: Stance, large_tag: Point, ...g) {
   live height = knitting.height_of(rows) * mitten_scale
   live aside = large_tag.moved(-stance.foot.x, -stance.foot.y)
 

@@ -1,10 +1,10 @@
 // The panel where choices are made.
 import icons { Icon }
 import ../play
+import ./choice_button { ChoiceButton }
 import ./in_hand { InHand }
 import ./morning { Morning }
 import ./notes { Notes }
-import ./offer { Offer }
 import ./reckoning { Reckoning }
 import ./wording
 
@@ -36,7 +36,9 @@ pub view Desk() {
       }
     </div>
     <footer>
-      <Offer choice={:wait} class="small"><Icon name={icons.hourglass}/>"Wait an hour"</Offer>
+      <ChoiceButton choice={:wait} class="small">
+        <Icon name={icons.hourglass}/>"Wait an hour"
+      </ChoiceButton>
       <button
         class="small"
         disabled={play.best_plan is none or play.tonight.is_over}
@@ -61,14 +63,14 @@ view Openings() {
     play.tonight.singles().is_empty() or (play.best_plan is none and @pairings.is_empty())
 
   for choice in @pairings key wording.describe(choice) {
-    <Offer choice={choice} class="primary">{wording.describe(choice)}</Offer>
+    <ChoiceButton choice={choice} class="primary">{wording.describe(choice)}</ChoiceButton>
   }
   if @is_all_done and play.is_allowed(:end_night) {
-    <Offer
+    <ChoiceButton
       choice={:end_night}
       class.primary={play.best_plan is not none or play.tonight.hours_left() == 0}
     >
       "Lie still for the caretaker"
-    </Offer>
+    </ChoiceButton>
   }
 }

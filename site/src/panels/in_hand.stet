@@ -4,8 +4,8 @@ import ../play
 import ../rules/mittens { Color, Mitten, Row }
 import ../rules/room
 import ../rules/unravelling
+import ./choice_button { ChoiceButton }
 import ./matches { Matches }
-import ./offer { Offer }
 import ./wording
 
 fn can_act(mitten: Mitten) -> Bool { play.tonight.is_single(mitten) and not play.tonight.is_over }
@@ -35,13 +35,13 @@ view Stripe(mitten: Mitten, color: Color) {
       }
     </ul>
     if can_act(mitten) {
-      <Offer
+      <ChoiceButton
         choice={:give_up(mitten, color)}
         class="give-up small"
         aria-label="Give up the {color.name} stripe"
       >
         "Give up"
-      </Offer>
+      </ChoiceButton>
     }
   </div>
 }
@@ -71,13 +71,13 @@ view Crossings(mitten: Mitten) {
   <div class="crossings">
     for crossing in room.crossings key (crossing.from, crossing.to) {
       to = crossing.other_end(play.tonight.place_of(mitten)) else continue
-      <Offer choice={:cross(mitten, to)} class="crossing" aria-label="Cross to {to.title}">
+      <ChoiceButton choice={:cross(mitten, to)} class="crossing" aria-label="Cross to {to.title}">
         {to.title}
         <small>
           {crossing.rows.with_noun("row", "rows")}
           if play.tonight.would_scorch(mitten, to) { " + 1 scorched" }
         </small>
-      </Offer>
+      </ChoiceButton>
     }
   </div>
 }

@@ -53,7 +53,7 @@ test "every card of a night names the hours, the rows and the yarn that are then
 
 test "a card lists just the memories that its mitten then forgets" {
   set_time_limit(120s)
-  offer = each(
+  button = each(
     "Give up the yellow stripe",
     "Give up the red stripe",
     "Cross to the stool",
@@ -61,7 +61,7 @@ test "a card lists just the memories that its mitten then forgets" {
   )
   tab = open_tab("/")
   before = remembered(tab, "Biscuit")
-  tab.click(offer)
+  tab.click(button)
   listed = tab.texts(css("#reckoning li b"))
   helpers.accept(tab, "Unravel")
   after = remembered(tab, "Biscuit")
@@ -80,9 +80,9 @@ test "a card's outlook is for the night as it would be after the choice" {
 }
 
 // What the card says between the rows that it takes and its buttons.
-fn forecast(tab: BrowserTab, name: Str, offer: Str) -> List<Text> {
+fn forecast(tab: BrowserTab, name: Str, button: Str) -> List<Text> {
   pick(tab, name)
-  tab.click(offer)
+  tab.click(button)
   said = tab.texts(css("#reckoning .pinned, .pins-lost, #ending-after, #outlook"))
   tab.click("Not yet")
   said
@@ -152,12 +152,12 @@ test "whatever is chosen, the pins and the best ending then stand as its card sa
     if dice.below(3) == 0 {
       tab.click("Not yet")
       pick(tab, rows[dice.below(7)].owner.title)
-      offers = helpers.selectors_in(tab, "#in-hand", ":is(button:enabled:not(.pin))")
+      buttons = helpers.selectors_in(tab, "#in-hand", ":is(button:enabled:not(.pin))")
       tab.click(
-        if offers.is_empty() {
+        if buttons.is_empty() {
           role(:button, "Suggest")
         } else {
-          css(offers[dice.below(offers.size)])
+          css(buttons[dice.below(buttons.size)])
         }
       )
     }

@@ -1,5 +1,5 @@
 // What the browser keeps. Each night is played again from its choices, so a save that's been
-// damaged or edited can't break a rule. The best endings are taken on trust.
+// damaged or edited can't break a rule. The records are taken on trust.
 import json { Json }
 import ./night { Choice, Night }
 import ./pins { PinChange, Pins }
@@ -20,7 +20,7 @@ pub type Diary {
   claim every method except [choose, take_back, start_over] {
     every day: Day { @choices_on(day) == old @choices_on(day) }
   }
-  // Nothing touches another night, or makes a best ending worse.
+  // Nothing touches another night, or lowers a record.
   claim every method {
     every day: Day {
       (day == old @day or @choices_on(day) == old @choices_on(day))

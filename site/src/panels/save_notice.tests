@@ -101,7 +101,7 @@ test "the notice is in plain sight wherever the page was scrolled to, and has it
   expect not tab.overflows_horizontally(css("html"))
 
   tab.hover(css("h1"))
-  notice = tab.bounding_box(css("#lost-save"))
+  notice = tab.bounding_box(css("#save-notice"))
   expect tab.bounding_boxes(css("#masthead, .drawing-sheet")).all(it => not it.overlaps(notice))
 }
 
@@ -282,6 +282,6 @@ test "in a narrow window, the longest notice covers nothing that's brought into 
   tab.press("a")
   tab.hover(css("#pinned"))
   tab.press("b")
-  expect not tab.bounding_box(css("#name-in-hand")).overlaps(tab.bounding_box(css("#lost-save")))
-  expect not tab.overflows_horizontally(css("#lost-save"))
+  expect not tab.bounding_box(css("#name-in-hand")).overlaps(tab.bounding_box(css("#save-notice")))
+  expect not tab.overflows_horizontally(css("#save-notice"))
 }

@@ -2,7 +2,7 @@
 import ../play
 import ../rules/week
 
-pub view LostSave() {
+pub view SaveNotice() {
   live day = play.tonight.day
   live time = week.clock_time(play.tonight.hour)
 
@@ -18,7 +18,7 @@ pub view LostSave() {
 }
 
 view Notice(children: view(), on.dismiss) {
-  <div id="lost-save" class="ominous">
+  <div id="save-notice" class="ominous">
     <p role="alert">children()</p>
     <button class="small" on.click={on.dismiss()}>"Dismiss"</button>
   </div>
