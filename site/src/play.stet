@@ -1,5 +1,5 @@
-// The page's state. A choice is first proposed, which shows its cost, and only then confirmed.
-import storage
+// The page's state, and all that a player can do to it. A choice is first proposed, which shows its
+// cost, and only then confirmed.
 import widgets/dialog
 import ./rules/diary { Diary, EarlierPins }
 import ./rules/mittens { Mitten, Row }
@@ -7,15 +7,12 @@ import ./rules/night { Choice, Night }
 import ./rules/pins { PinChange, Pins }
 import ./rules/planner
 import ./rules/week { Day }
+import ./save { saved_game }
 
-// Earlier versions saved the game here. It only stands in until there's a new save, and isn't
-// copied as the page opens, since after a kill there may be later play that isn't back yet.
-live old_save = storage.slot("diary", Diary(), on.outside_change: let_go())
+// Whatever was in hand or proposed may not be in the game that another tab has saved.
+pub live save = saved_game(on.outside_change: let_go())
 
-// Only :unsent outlasts a browser that's killed.
-live save = storage.slot("diary", @old_save.value, area: :unsent, on.outside_change: let_go())
-
-live diary = if @is_save_lost { Diary() } else { @save.value }
+live diary = @save.diary
 
 pub live turns = @diary.turns()
 pub live tonight = @diary.night()
@@ -44,42 +41,8 @@ pub live at_stake: List<Row> = if @considered is some(choice) {
   []
 }
 
-// A tab that has already read the game keeps it if the save is then damaged.
-live is_save_lost = @save.found is none
-  and (@save.is_unreadable or (@old_save.is_unreadable and @old_save.found is none))
-
-// An old save is never written over, so its damage stops counting once a new one has been made.
-live is_save_damaged =
-  @save.is_unreadable or (@old_save.is_unreadable and (@save.found is none or @save.has_failed))
-
-pub var shows_lost_save = false
-
-task announce_lost_save {
-  restart on @is_save_damaged
-
-  @shows_lost_save = @is_save_lost
-}
-
-pub fn dismiss_lost_save() { @shows_lost_save = false }
-
-var dismissed_cuts = Set<Day>()
-
-pub live shows_cut_short = @diary.is_cut_short() and not @dismissed_cuts.has(@diary.day)
-
-pub fn dismiss_cut_short(day: Day) { @dismissed_cuts.add(day) }
-
-fn write_in_diary(change: pure fn(edit Diary)) {
-  // If this is the first that the tab knows of a lost save, saving over it would hide the loss.
-  was_lost = @is_save_lost
-  @old_save.read_again()
-  @save.read_again()
-  is_lost = @is_save_lost
-  if is_lost and not was_lost { return }
-  @save.change(it => {
-    if is_lost { it = Diary() }
-    change(edit it)
-  })
-}
+// Other files may read `save`, but app.stet claims that only this writes to it.
+fn write_in_diary(change: pure fn(edit Diary)) { @save.write(change) }
 
 pub fn is_allowed(choice: Choice) -> Bool { @tonight.refusal(choice) is none }
 
