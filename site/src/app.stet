@@ -14,8 +14,11 @@ import ./panels/talk { Talk }
 import ./play
 import ./rules/diary { Diary }
 
-// No button, key or task makes a choice, except for one button on the card that shows its cost.
+// No button, key or task makes a choice, except on the card that shows its cost.
 claim never uses Diary.choose except [Reckoning]
+
+// That would let anything on the card make one, so this narrows it to one button. It isn't enough
+// by itself, since the button could then be drawn somewhere that shows no cost.
 claim never uses Diary.choose except [reckoning.AcceptButton]
 
 // Nor can one press that button for the player, or go around the diary with a save of its own.

@@ -1,10 +1,10 @@
 // The page's state, and all that a player can do to it. A choice is first proposed, which shows its
-// cost, and only then confirmed.
+// cost, and only then accepted.
 import widgets/dialog
-import ./rules/diary { Diary, EarlierPins }
+import ./rules/diary { Diary, EarlierPins, Proposal }
 import ./rules/mittens { Mitten, Row }
-import ./rules/night { Choice, Night }
-import ./rules/pins { PinChange, Pins }
+import ./rules/night { Choice }
+import ./rules/pins { PinChange }
 import ./rules/planner
 import ./rules/week { Day }
 import ./save { saved_game }
@@ -23,7 +23,7 @@ pub live rescues = planner.rescues(@tonight)
 pub live best_plan = planner.best_plan(@tonight, @rescues, @pins)
 
 pub var selected: Mitten? = none
-pub var proposal: Choice? = none
+var proposed: Choice? = none
 
 // The memory that would have been an eighth pin.
 pub var refused_pin: Row? = none
@@ -33,7 +33,13 @@ var glimpsed: Choice? = none
 
 pub live shows_morning = @tonight.is_over and @selected is none
 
-pub live considered = @proposal else @glimpsed
+pub live proposal: Proposal? = if @proposed is some(choice) {
+  Proposal { choice, night: @tonight, pins: @pins }
+} else {
+  none
+}
+
+pub live considered = @proposed else @glimpsed
 
 pub live at_stake: List<Row> = if @considered is some(choice) {
   @tonight.cost(choice).rows
@@ -66,7 +72,7 @@ pub fn glimpse(choice: Choice?) { @glimpsed = choice }
 
 pub fn propose(choice: Choice) {
   if not is_allowed(choice) { return }
-  @proposal = choice
+  @proposed = choice
   @selected = choice.payer() else @selected
 
   // The cost runs from the card's heading down to its outlook.
@@ -79,7 +85,7 @@ pub fn suggest() {
 }
 
 fn withdraw() {
-  @proposal = none
+  @proposed = none
   @glimpsed = none
   @refused_pin = none
 }
@@ -95,11 +101,14 @@ pub fn let_go() {
   @selected = none
 }
 
-// Only the button on the cost's card may call this, as app.stet claims. It passes what the
-// card was drawn from, which `proposal`, `tonight` and `pins` may no longer be.
-pub fn confirm(choice: Choice, seen: Night, seen_pins: Pins) {
-  write_in_diary(it => it.choose(choice, seen, seen_pins))
-  if choice.payer() is none { let_go() } else { withdraw() }
+// Only the button on the cost's card may call this, as app.stet claims. It passes what the card was
+// drawn from, which `proposal` may no longer be.
+pub fn accept(seen: Proposal) {
+  write_in_diary(it => it.choose(seen))
+  if seen.choice.payer() is none { let_go() } else { withdraw() }
+
+  // With the panels stacked, the model may have been scrolled out of sight.
+  Window.scroll_into_view("stage")
 }
 
 pub fn take_back() {

@@ -11,13 +11,8 @@ import ./wording
 pub view Desk() {
   <section id="desk" aria-label="Choices" tabindex="-1">
     <div class="papers">
-      if play.proposal is some(choice) {
-        <Reckoning
-          key={wording.describe(choice)}
-          choice={choice}
-          night={play.tonight}
-          pins={play.pins}
-        />
+      if play.proposal is some(proposal) {
+        <Reckoning key={wording.describe(proposal.choice)} proposal={proposal}/>
       } else if play.shows_morning {
         <Morning night={play.tonight}/>
       } else {

@@ -1,6 +1,7 @@
 // What a proposed choice would cost, shown before it's made.
 import icons { Icon }
 import ../play
+import ../rules/diary { Proposal }
 import ../rules/mittens { Row }
 import ../rules/night { Choice, Cost, Night }
 import ../rules/pins { Pins }
@@ -8,20 +9,13 @@ import ../rules/planner
 import ../rules/standing
 import ../rules/week
 import ../story/memories
+import ./press_guard { press_guard }
 import ./wording
 
-// With the panels stacked, the model may have been scrolled out of sight.
-fn accept(choice: Choice, night: Night, pins: Pins) {
-  play.confirm(choice, night, pins)
-  Window.scroll_into_view("stage")
-}
-
-pub view Reckoning(choice: Choice, night: Night, pins: Pins) {
-  live cost = night.cost(choice)
-  live after = night.after([choice])
-
-  // This is heard on the whole card, since a finger that lands beside a button may still click it.
-  var pressed_at: F64? = none
+pub view Reckoning(proposal: Proposal) {
+  live cost = proposal.night.cost(proposal.choice)
+  live after = proposal.night.after([proposal.choice])
+  live guard = press_guard(proposal)
 
   <div
     id="reckoning"
@@ -30,16 +24,16 @@ pub view Reckoning(choice: Choice, night: Night, pins: Pins) {
     aria-label="The cost"
     tabindex="-1"
     autofocus
-    on.pointerdown={@pressed_at = event.time_stamp}
+    on.pointerdown={@guard.note(event)}
   >
-    <h2 id="proposal" class="headline">{wording.describe(choice)}</h2>
+    <h2 id="proposal" class="headline">{wording.describe(proposal.choice)}</h2>
     <h3 id="price">{wording.price(@cost)}</h3>
-    <Caveat choice={choice} night={night} cost={@cost}/>
+    <Caveat choice={proposal.choice} night={proposal.night} cost={@cost}/>
     if not @cost.rows.is_empty() {
       <ul aria-label="What would be forgotten">
         for row in @cost.rows {
           <li class="wool-{row.color.name}">
-            if pins.has(row) {
+            if proposal.pins.has(row) {
               <strong class="pinned"><Icon name={icons.pin}/>"Pinned "</strong>
             }
             <b>{row.memory}</b>
@@ -49,52 +43,25 @@ pub view Reckoning(choice: Choice, night: Night, pins: Pins) {
       </ul>
     }
     if @after is some(after) {
-      <Outlook before={night} night={after} cost={@cost} pins={pins}/>
+      <Outlook before={proposal.night} after={after} cost={@cost} pins={proposal.pins}/>
     }
     <div class="answers">
-      <AcceptButton choice={choice} night={night} pins={pins} pressed_at={@pressed_at}/>
+      <AcceptButton proposal={proposal} guard={@guard}/>
       <button on.click={play.decline()}>"Not yet"</button>
     </div>
   </div>
 }
 
-// This covers the way from a drawn frame to the screen, and the rest of a double tap.
-const settling_ms = 300.0
-
-// It goes by when a press happened, since a slow page may only hear of it after drawing the card.
-view AcceptButton(choice: Choice, night: Night, pins: Pins, pressed_at: F64?) {
-  var ready_at: F64? = none
-
-  task settle {
-    restart on night, pins
-
-    @ready_at = none
-
-    // A frame's time is from before its work, so only the second tells when the card was drawn.
-    _ = await Window.next_frame()
-    @ready_at = await Window.next_frame() + settling_ms
-  }
-
-  action accept_if_seen(began: F64) {
+view AcceptButton(proposal: Proposal, guard: press_guard) {
+  action press(click: PointerEvent) {
     restart if running
 
-    // A page that stalls after drawing the card can hear a press before that second frame.
-    await until @ready_at is not none
-    if @ready_at is some(ready) and began >= ready { accept(choice, night, pins) }
-  }
-
-  fn press(click: PointerEvent) {
-    is_by_keyboard = click.click_count == 0
-    if is_by_keyboard {
-      accept(choice, night, pins)
-    } else if pressed_at is some(began) {
-      accept_if_seen(began)
-    }
+    if await guard.allows(click) { play.accept(proposal) }
   }
 
   // Stet's own guard against a double press could drop one that has to count.
   <button class="primary" data-allow-double-press="" on.click={press(event)}>
-    {wording.confirmation(choice)}
+    {wording.confirmation(proposal.choice)}
   </button>
 }
 
@@ -113,15 +80,14 @@ view Caveat(choice: Choice, night: Night, cost: Cost) {
   }
 }
 
-// `night` is as the choice would leave it.
-view Outlook(before: Night, night: Night, cost: Cost, pins: Pins) {
-  live best = planner.best_plan(night, planner.rescues(night), pins)
+view Outlook(before: Night, after: Night, cost: Cost, pins: Pins) {
+  live best = planner.best_plan(after, planner.rescues(after), pins)
   live is_hopeful = @best is not none
 
   if play.best_plan is some(had) and @best is some(left) {
     <PinsLost
       label="Out of reach after this"
-      rows={standing.put_out_of_reach(pins, before, had, night, left)}
+      rows={standing.put_out_of_reach(pins, before, had, after, left)}
     />
     <p id="ending-after">
       if left.memories == had.memories {
@@ -133,10 +99,10 @@ view Outlook(before: Night, night: Night, cost: Cost, pins: Pins) {
   }
   <PinsLost
     label="Thrown out with the mittens"
-    rows={pins.rows.filter(row => night.wool.remembers(row) and cost.thrown_out.has(row.owner))}
+    rows={pins.rows.filter(row => after.wool.remembers(row) and cost.thrown_out.has(row.owner))}
   />
   <p id="outlook" class.ominous={not @is_hopeful}>
-    if night.singles().is_empty() {
+    if after.singles().is_empty() {
       "All seven will be kept."
     } else if not cost.thrown_out.is_empty() {
       "{wording.names(cost.thrown_out)} will be thrown out."

@@ -91,12 +91,15 @@ pub fn Diary.is_cut_short(self) -> Bool {
   @turns().size < @choices_on(@day).size
 }
 
-// The player was shown the cost in the night `seen`, and for `seen_pins`. If another tab has
-// changed either since, the choice might cost something else, so it isn't made.
-pub fn Diary.choose(edit self, choice: Choice, seen: Night, seen_pins: Pins) {
-  spec is_as_seen = old @night() == seen and old @pins_on(@day) == seen_pins
-  claim if is_as_seen and seen.after([choice]) is not none {
-    @choices_on(@day) == old @choices_made() + [choice]
+// A choice, with the night and the pins that its cost is shown for.
+pub data Proposal { choice: Choice, night: Night, pins: Pins }
+
+// If another tab has changed the night or its pins since the player saw the cost, the choice might
+// cost something else, so it isn't made.
+pub fn Diary.choose(edit self, seen: Proposal) {
+  spec is_as_seen = old @night() == seen.night and old @pins_on(@day) == seen.pins
+  claim if is_as_seen and seen.night.after([seen.choice]) is not none {
+    @choices_on(@day) == old @choices_made() + [seen.choice]
   } else {
     identical(self, old self)
   }
@@ -104,9 +107,9 @@ pub fn Diary.choose(edit self, choice: Choice, seen: Night, seen_pins: Pins) {
   claim @day == old @day
     and every day: Day { day == @day or @choices_on(day) == old @choices_on(day) }
 
-  if @night() != seen or @pins_on(@day) != seen_pins { return }
-  after = seen.after([choice]) else return
-  @choices[@day] = @choices_made() + [choice]
+  if @night() != seen.night or @pins_on(@day) != seen.pins { return }
+  after = seen.night.after([seen.choice]) else return
+  @choices[@day] = @choices_made() + [seen.choice]
   if after.is_over and after.singles().is_empty() {
     @records[@day] = max(after.memories_saved(), @records.get(@day) else 0)
   }

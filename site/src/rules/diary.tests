@@ -2,11 +2,16 @@ import ../save_helpers { save_before_pins }
 import ./mittens { Row }
 import ./solutions { solution }
 
+// Makes a choice from a card that's up to date.
+pub fn make_choice(edit diary: Diary, choice: Choice) {
+  diary.choose(Proposal { choice, night: diary.night(), pins: diary.pins_on(diary.day) })
+}
+
 test "a choice isn't made if the night has changed since its cost was shown" {
   var diary = Diary {}
-  dusk = diary.night()
-  diary.choose(:wait, dusk, Pins())
-  diary.choose(:wait, dusk, Pins())
+  at_dusk = Proposal { choice: :wait, night: diary.night(), pins: Pins() }
+  diary.choose(at_dusk)
+  diary.choose(at_dusk)
   expect diary.night().hour == 1
 }
 
@@ -14,7 +19,7 @@ test "a save is played only as far as the rules allow, and goes on from there" {
   var diary = Diary {}
   diary.choices[:monday] = [:wait, :pair(:admiral, :fizz), :wait]
   expect diary.night().hour == 1
-  diary.choose(:give_up(:fizz, :red), diary.night(), Pins())
+  make_choice(edit diary, :give_up(:fizz, :red))
   expect diary.choices_made() == [:wait, :give_up(:fizz, :red)]
 }
 
@@ -48,7 +53,7 @@ test "the diary agrees with a plain stack of nights for each day" (steps: Steps)
     match step {
       :choose(_) | :play_solution => for choice in choices_in(step, day) {
         var night = stack[stack.size - 1]
-        diary.choose(choice, night, Pins())
+        diary.choose(Proposal { choice, night, pins: Pins() })
         if night.choose(choice) { stack.push(night) }
       }
       :take_back => {
@@ -74,7 +79,7 @@ test "the diary agrees with a plain stack of nights for each day" (steps: Steps)
 
 test "a night has up to seven pins, each of a memory that its mitten still has" {
   var diary = Diary()
-  diary.choose(:give_up(:admiral, :yellow), diary.night(), Pins())
+  make_choice(edit diary, :give_up(:admiral, :yellow))
   for row in Row.all[..2] + Row.all { diary.change_pins(:add(row), :monday) }
   expect diary.pins_on(:monday).rows == [:tobias, :convoy, :battle, :swan, :puddle, :string, :mo]
 
@@ -87,7 +92,7 @@ test "a night has up to seven pins, each of a memory that its mitten still has" 
 test "pins are saved with their own night, and outlast taking back and starting over" {
   var diary = Diary()
   diary.change_pins(:add(:hospital), :monday)
-  for _ in 0..2 { diary.choose(:wait, diary.night(), diary.pins_on(:monday)) }
+  for _ in 0..2 { make_choice(edit diary, :wait) }
   expect diary.night().hour == 2
   diary.take_back(diary.turns())
   diary.start_over(diary.turns())

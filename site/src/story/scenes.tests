@@ -1,4 +1,4 @@
-import ../rules/diary { Diary }
+import ../rules/diary { Diary, make_choice }
 import ../rules/mittens { Row }
 import ../rules/solutions { solution }
 import ../rules/week { Day }
@@ -72,7 +72,7 @@ test "whatever is chosen, every line that's said is among those that are searche
 
   // Most generated choices are refused, so the solution's follow them to fill the night.
   for choice in choices.filter(it => it != :end_night) + solution(day) + [:end_night] {
-    diary.choose(choice, diary.night(), diary.pins_on(diary.day))
+    make_choice(edit diary, choice)
   }
 
   searched = every_line()
@@ -87,7 +87,7 @@ test "whatever is chosen, the words of an unravelled memory are nowhere" (
   var diary = Diary()
   diary.turn_to(day)
   for choice in choices.filter(it => it != :end_night) + [:end_night] {
-    diary.choose(choice, diary.night(), diary.pins_on(diary.day))
+    make_choice(edit diary, choice)
   }
 
   wool = diary.night().wool
