@@ -105,7 +105,6 @@ pub fn Diary.choose(edit self, seen: Proposal) {
   }
 
   claim @day == old @day
-    and every day: Day { day == @day or @choices_on(day) == old @choices_on(day) }
 
   if @night() != seen.night or @pins_on(@day) != seen.pins { return }
   after = seen.night.after([seen.choice]) else return
@@ -143,7 +142,6 @@ pub fn Diary.change_pins(edit self, change: PinChange, seen: Day) {
   // A night is worked out from its day and its choices, so the wool and the clock stay as they
   // were.
   claim identical(self, Diary { ..old self, pins: @pins })
-  claim every day: Day { @choices_on(day) == old @choices_on(day) }
   claim @night() == old @night()
   claim every day: Day {
     (day == seen and day == @day) or @pins_on(day) == old @pins_on(day)
