@@ -6,6 +6,7 @@ import ./rules/mittens { Mitten, Row }
 import ./rules/night { Choice }
 import ./rules/pins { PinChange }
 import ./rules/planner
+import ./rules/rescues
 import ./rules/week { Day }
 import ./save { saved_game }
 
@@ -19,7 +20,7 @@ pub live tonight = @diary.night()
 pub live records = @diary.records
 pub live pins = @diary.pins_on(@diary.day)
 pub live earlier_pins = @diary.earlier_pins()
-pub live rescues = planner.rescues(@tonight)
+pub live rescues = rescues.possible_in(@tonight)
 pub live best_plan = planner.best_plan(@tonight, @rescues, @pins)
 
 pub var selected: Mitten? = none

@@ -1,7 +1,8 @@
 // Who the picked mitten could still be made to match, and what the two would be left with.
 import ../play
+import ../rules/matching
 import ../rules/mittens { Color, Mitten }
-import ../rules/planner { Rescue }
+import ../rules/rescues { Rescue }
 import ../rules/twin_yarn
 import ./wording
 
@@ -11,7 +12,7 @@ fn matches_for(mitten: Mitten) -> List<Rescue> {
   partners.push(none)
   partners
     .filter_map(
-      partner => planner.closest_match(play.tonight, play.rescues, mitten, partner, play.pins)
+      partner => matching.closest_match(play.tonight, play.rescues, mitten, partner, play.pins)
     )
     .sorted_by(rescue => (-rescue.pattern.size, rescue.route.hours_on_clock(play.tonight)))
 }

@@ -6,6 +6,7 @@ import ../rules/mittens { Row }
 import ../rules/night { Choice, Cost, Night }
 import ../rules/pins { Pins }
 import ../rules/planner
+import ../rules/rescues
 import ../rules/standing
 import ../rules/week
 import ../story/memories
@@ -81,7 +82,7 @@ view Caveat(choice: Choice, night: Night, cost: Cost) {
 }
 
 view Outlook(before: Night, after: Night, cost: Cost, pins: Pins) {
-  live best = planner.best_plan(after, planner.rescues(after), pins)
+  live best = planner.best_plan(after, rescues.possible_in(after), pins)
   live is_hopeful = @best is not none
 
   if play.best_plan is some(had) and @best is some(left) {

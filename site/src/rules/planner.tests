@@ -1,9 +1,15 @@
+// These check rescues.stet and matching.stet too, since one slow search answers for all three.
 import random
+import ./matching { closest_match }
+import ./mittens { Row }
+import ./room
 import ./slow_search { Score, Search, Time }
 import ./solutions
 import ./week { Day }
 
-fn plan_for(night: Night, pins: Pins = Pins()) -> Plan? { best_plan(night, rescues(night), pins) }
+fn plan_for(night: Night, pins: Pins = Pins()) -> Plan? {
+  best_plan(night, rescues.possible_in(night), pins)
+}
 
 fn pinned(rows: [Row]) -> Pins {
   var all = Pins()
@@ -167,7 +173,7 @@ fn expect_no_way_is_lost(options: [Rescue], search: Search) {
 
 // Compares all that the page shows of the planner with the slow search, and plays its plan.
 fn checked_plan(night: Night, pins: Pins = Pins()) -> Plan? {
-  (options, search) = (rescues(night), Search(night))
+  (options, search) = (rescues.possible_in(night), Search(night))
   expect_no_way_is_lost(options, search)
   for i, mitten in Mitten.all {
     for other in Mitten.all[i..] {
@@ -278,7 +284,7 @@ test "with pins, every suggestion keeps to the ending that was first promised" {
 
 test "the closest match is the longest pattern that both can reach, in the fewest hours" {
   night = Night(:monday)
-  options = rescues(night)
+  options = rescues.possible_in(night)
   rescue = closest_match(night, options, :fizz, :biscuit, Pins()) else panic("they can't match")
   expect rescue.pattern == [:yellow, :yellow, :red, :navy, :navy, :green]
   expect rescue.route.hours() == 2

@@ -2,7 +2,8 @@
 import ./mittens { Mitten, Row }
 import ./night { Choice, Night }
 import ./pins { Pins }
-import ./planner { Plan, Rescue }
+import ./planner { Plan }
+import ./rescues { Rescue }
 
 pub type Standing = safe | can_be_kept | out_of_reach | forgotten
 
@@ -35,7 +36,8 @@ pub type Verdict = best | fewer_memories(best: Int) | worse_pins
 
 pub fn verdict_on(ending: Night, pins: Pins) -> Verdict {
   dusk = Night(ending.day)
-  best = planner.best_plan(dusk, planner.rescues(dusk), pins) else panic("every night can be won")
+  best =
+    planner.best_plan(dusk, rescues.possible_in(dusk), pins) else panic("every night can be won")
   if pins.rows.any(row => ending.wool.remembers(row) != best.ending.wool.remembers(row)) {
     return :worse_pins
   }
