@@ -2,14 +2,13 @@
 import ../play
 import ../rules/matching
 import ../rules/mittens { Color, Mitten }
-import ../rules/rescues { Rescue }
+import ../rules/rescues { Partner, Rescue }
 import ../rules/twin_yarn
 import ./wording
 
 fn matches_for(mitten: Mitten) -> List<Rescue> {
-  var partners: List<Mitten?> =
-    Mitten.all.filter(other => other != mitten).map(other => some(other))
-  partners.push(none)
+  partners =
+    Mitten.all.filter(other => other != mitten).map(other => Partner.stray(other)) + [:twin]
   partners
     .filter_map(
       partner => matching.closest_match(play.tonight, play.rescues, mitten, partner, play.pins)
@@ -18,8 +17,11 @@ fn matches_for(mitten: Mitten) -> List<Rescue> {
 }
 
 fn partner_name(rescue: Rescue, mitten: Mitten) -> Text {
-  partner = rescue.partner else return "A twin"
-  if partner == mitten { rescue.mitten.title } else { partner.title }
+  partner = rescue.partner_of(mitten) else panic("the match is another mitten's")
+  match partner {
+    :stray(other) => other.title
+    :twin => "A twin"
+  }
 }
 
 pub view Matches(mitten: Mitten) {
@@ -43,7 +45,7 @@ pub view Matches(mitten: Mitten) {
       </li>
     }
   </ul>
-  if @found.first_where(it => it.partner is none) is some(rescue) {
+  if @found.first_where(it => it.partner is :twin) is some(rescue) {
     <Lacking pattern={rescue.pattern}/>
   }
 }

@@ -1,19 +1,22 @@
 // Finds one mitten's closest match with a partner, if the rest of the night went to that alone.
 import ./mittens { Mitten }
-import ./night { Choice, Night }
+import ./night { Night }
 import ./pins { Pins }
-import ./rescues { Rescue }
+import ./rescues { Partner, Rescue }
 import ./twin_yarn
 
-// The closest keeps the dearest pins. Then it has the most rows, then the fewest hours on the
-// clock, then the least unravelling.
-fn distance_of(rescue: Rescue, night: Night, pins: Pins) -> (Int, Int, Int, Int) {
-  (
-    pins.weight_of(rescue.own_losses()),
-    -rescue.pattern.size,
-    rescue.route.hours_on_clock(night),
-    rescue.route.hours(),
-  )
+// What a match costs. Less is closer, and each field only counts if those before it are equal.
+data Distance { pin_weight_lost: Int, rows_lost: Int, hours_on_clock: Int, hours_unravelling: Int }
+
+Distance is Ordered
+
+fn distance_of(rescue: Rescue, night: Night, pins: Pins) -> Distance {
+  Distance {
+    pin_weight_lost: pins.weight_of(rescue.own_losses()),
+    rows_lost: mittens.rows_each - rescue.pattern.size,
+    hours_on_clock: rescue.route.hours_on_clock(night),
+    hours_unravelling: rescue.route.hours(),
+  }
 }
 
 // `candidates` are in order, with the closest first. Dropping its yarn never brings one closer.
@@ -41,7 +44,7 @@ pub fn closest_match(
   night: Night,
   options: [Rescue],
   mitten: Mitten,
-  partner: Mitten?,
+  partner: Partner,
   pins: Pins,
 ) -> Rescue? {
   // A match can be made with the pattern, the losses and the hours that it gives. The search isn't
@@ -52,29 +55,24 @@ pub fn closest_match(
       and later.pattern(mitten) == rescue.pattern
       and names_its_losses(rescue, night, later)
       and match partner {
-        some(other) => later.refusal(:pair(mitten, other)) is none
-        none => later.refusal(:knit_twin(mitten)) is none
+        :stray(other) => later.refusal(:pair(mitten, other)) is none
+        :twin => later.refusal(:knit_twin(mitten)) is none
       }
   }
 
   candidates = options
-    .filter(
-      it => it.saves(mitten)
-        and if partner is some(other) { it.saves(other) } else { it.partner is none }
-    )
+    .filter(it => it.partner_of(mitten) == partner)
     .sorted_by(it => distance_of(it, night, pins))
-  rescue: Rescue = if partner is none {
-    try closest_twin(night, mitten, candidates, pins)
-  } else {
-    try candidates.first()
+  rescue: Rescue = match partner {
+    :stray(_) => try candidates.first()
+    :twin => try closest_twin(night, mitten, candidates, pins)
   }
 
-  pairing: Choice = if partner is some(other) { :pair(mitten, other) } else { :knit_twin(mitten) }
   later = night.after(rescue.route.choices(night)) else panic("the rules refused the match")
   is_as_promised = later.hour == night.hour + rescue.route.hours_on_clock(night)
     and later.pattern(mitten) == rescue.pattern
     and names_its_losses(rescue, night, later)
-    and later.refusal(pairing) is none
+    and later.refusal(rescues.pairing(mitten, partner)) is none
   if not is_as_promised { panic("the match doesn't end as it promised") }
   rescue
 }

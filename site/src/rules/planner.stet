@@ -1,6 +1,6 @@
 // Looks ahead for the ending that saves all seven with the dearest pins, and then the most
 // memories.
-import ./mittens { Color, Mitten }
+import ./mittens { Color, Mitten, Row }
 import ./night { Choice, Night }
 import ./pins { Pins }
 import ./rescues { Rescue }
@@ -41,8 +41,10 @@ fn first_draft(night: Night) -> Draft {
 // An odd one out is given the twin first. After that, the first who's left needs a partner.
 fn Draft.can_take(self, rescue: Rescue) -> Bool {
   is_odd = @unsaved.size % 2 == 1
-  partner = rescue.partner else return is_odd
-  not is_odd and rescue.mitten == @unsaved[0] and @unsaved.has(partner)
+  match rescue.partner {
+    :twin => is_odd
+    :stray(other) => not is_odd and rescue.mitten == @unsaved[0] and @unsaved.has(other)
+  }
 }
 
 fn Draft.plus(self, rescue: Rescue) -> Draft {
@@ -50,31 +52,34 @@ fn Draft.plus(self, rescue: Rescue) -> Draft {
   next.unsaved.retain(mitten => not rescue.saves(mitten))
   next.route = @route.joined(rescue.route)
   for color in rescue.pattern { next.spare_yarn[Int(color)] -= 2 }
-  if rescue.partner is some(partner) {
-    next.pairings.push(:pair(rescue.mitten, partner))
-    next.memories += 2 * rescue.pattern.size
-  } else {
-    next.pairings.push(:knit_twin(rescue.mitten))
-    next.memories += rescue.pattern.size
-  }
-
+  next.pairings.push(rescues.pairing(rescue.mitten, rescue.partner))
+  next.memories += rescue.memories()
   next
 }
 
-fn Draft.merit(self, pins: Pins) -> (Int, Int, Int) {
-  (-pins.weight_of(@route.lost), @memories, -@route.hours())
+// What an ending costs. Less is better, and each field only counts if those before it are equal.
+data Sacrifice { pin_weight_lost: Int, memories_lost: Int, hours_unravelling: Int }
+
+Sacrifice is Ordered
+
+fn Draft.sacrifice(self, pins: Pins) -> Sacrifice {
+  Sacrifice {
+    pin_weight_lost: pins.weight_of(@route.lost),
+    memories_lost: Row.all.size - @memories,
+    hours_unravelling: @route.hours(),
+  }
 }
 
 // `options` are in order, with the quickest first.
 fn complete(draft: Draft, options: [Rescue], night: Night, pins: Pins, edit best: Draft?) {
   if draft.unsaved.is_empty() {
-    if best is some(rival) and rival.merit(pins) >= draft.merit(pins) { return }
+    if best is some(rival) and rival.sacrifice(pins) <= draft.sacrifice(pins) { return }
     best = draft
     return
   }
 
   // Each pair that's left after this rescue will take at least as long as the quickest of all.
-  least_hours = options.first_where(it => it.partner is not none)?.route.hours() else 0
+  least_hours = options.first_where(it => it.partner is not :twin)?.route.hours() else 0
   pairs_to_come = (draft.unsaved.size - 1) / 2
   spare_hours = night.hours_left() - draft.route.hours() - pairs_to_come * least_hours
   for rescue in options {

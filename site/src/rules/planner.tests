@@ -1,7 +1,7 @@
 // These check rescues.stet and matching.stet too, since one slow search answers for all three.
 import random
 import ./matching { closest_match }
-import ./mittens { Row }
+import ./rescues { Partner }
 import ./room
 import ./slow_search { Score, Search, Time }
 import ./solutions
@@ -154,10 +154,16 @@ test "as the radiator cools, a match comes just as soon as the rules allow" {
   expect_no_closer_match_in_two_hours(night else panic("it was refused"))
 }
 
+// The slow search names a mitten twice when it's saved by the twin.
+fn as_partner(mitten: Mitten, other: Mitten) -> Partner {
+  if other == mitten { :twin } else { :stray(other) }
+}
+
 // A way that's pruned by mistake seldom changes the best ending, so this looks for each one.
 fn expect_no_way_is_lost(options: [Rescue], search: Search) {
   for saved, ways in search.ways {
-    theirs = options.filter(it => (it.mitten, it.partner else it.mitten) == saved)
+    theirs =
+      options.filter(it => it.mitten == saved.0 and it.partner == as_partner(saved.0, saved.1))
     for way in ways {
       (hot, cold) = (way.hours.hot, way.hours.cold)
       expect theirs.any(
@@ -177,7 +183,7 @@ fn checked_plan(night: Night, pins: Pins = Pins()) -> Plan? {
   expect_no_way_is_lost(options, search)
   for i, mitten in Mitten.all {
     for other in Mitten.all[i..] {
-      partner: Mitten? = if other == mitten { none } else { other }
+      partner = as_partner(mitten, other)
       expect closest_match(night, options, mitten, partner, pins).map(it => {
         kept = pins.rows.map(
           row => it.saves(row.owner) and night.wool.remembers(row) and not it.own_losses().has(row)
@@ -285,10 +291,11 @@ test "with pins, every suggestion keeps to the ending that was first promised" {
 test "the closest match is the longest pattern that both can reach, in the fewest hours" {
   night = Night(:monday)
   options = rescues.possible_in(night)
-  rescue = closest_match(night, options, :fizz, :biscuit, Pins()) else panic("they can't match")
+  rescue =
+    closest_match(night, options, :fizz, :stray(:biscuit), Pins()) else panic("they can't match")
   expect rescue.pattern == [:yellow, :yellow, :red, :navy, :navy, :green]
   expect rescue.route.hours() == 2
-  expect closest_match(night, options, :gosling, none, Pins())?.pattern.size == 7
+  expect closest_match(night, options, :gosling, :twin, Pins())?.pattern.size == 7
 }
 
 test "following the suggestions ends as well as promised, even after a choice of one's own" {

@@ -1,14 +1,35 @@
 // Lists the ways to save two mittens, or one with the twin. matching.stet picks the closest of them
 // for one mitten, and planner.stet fits them together into the best ending.
 import ./mittens { Color, Mitten, Row }
-import ./night { Night }
+import ./night { Choice, Night }
 import ./room
 import ./routes { Outcome, Route }
 
-// A way to save two mittens as a pair, or one with the twin.
-pub data Rescue { mitten: Mitten, partner: Mitten?, pattern: List<Color>, route: Route }
+// Who a mitten is saved with: another of the seven, or a twin that it knits.
+pub type Partner = stray(Mitten) | twin
 
-pub fn Rescue.saves(self, mitten: Mitten) -> Bool { @mitten == mitten or @partner == mitten }
+pub table pairing(mitten: Mitten, partner: Partner) -> Choice {
+  _ | :stray(other) => :pair(mitten, other)
+  _ | :twin         => :knit_twin(mitten)
+}
+
+// A way to save two mittens as a pair, or one with the twin.
+pub data Rescue { mitten: Mitten, partner: Partner, pattern: List<Color>, route: Route }
+
+// This is none if the rescue doesn't save that mitten.
+pub fn Rescue.partner_of(self, mitten: Mitten) -> Partner? {
+  if @mitten == mitten { return @partner }
+  if @saves(mitten) { Partner.stray(@mitten) } else { none }
+}
+
+pub fn Rescue.saves(self, mitten: Mitten) -> Bool {
+  @mitten == mitten or (@partner is :stray(other) and other == mitten)
+}
+
+// The twin remembers nothing.
+pub fn Rescue.memories(self) -> Int {
+  if @partner is :twin { @pattern.size } else { 2 * @pattern.size }
+}
 
 // What its own mittens unravel, which leaves out the yarn that others drop for a twin.
 pub fn Rescue.own_losses(self) -> List<Row> { @route.lost.filter(row => @saves(row.owner)) }
@@ -35,7 +56,7 @@ fn twin_rescues(mitten: Mitten, outcomes: Map<Outcome, List<Route>>) -> List<Res
   for outcome, ways in outcomes {
     if outcome.place != room.needles { continue }
     for route in ways {
-      found.push(Rescue { mitten, partner: none, pattern: outcome.pattern, route })
+      found.push(Rescue { mitten, partner: :twin, pattern: outcome.pattern, route })
     }
   }
 
@@ -52,7 +73,7 @@ fn pair_rescues(
   for outcome, ways in outcomes {
     partner_ways = partner_outcomes.get(outcome) else continue
     for route in ways.flat_map(way => partner_ways.map(other => way.joined(other))) {
-      found.push(Rescue { mitten, partner, pattern: outcome.pattern, route })
+      found.push(Rescue { mitten, partner: :stray(partner), pattern: outcome.pattern, route })
     }
   }
 
