@@ -78,6 +78,24 @@ test "two mittens can be paired only once they match" {
   expect tab.count(css(".stripe li")) == 6 and tab.count(css("#in-hand button:not(.pin)")) == 0
 }
 
+test "README.md's example makes Monday's first pair, in the words that it gives" {
+  tab = open_tab("/")
+  tab.click(role(:button, "Fizz"))
+  expect tab.is_visible("Snag the cuff, and cross to")
+  tab.click(css("#in-hand button:has(small)", showing: "the sill"))
+  expect tab.is_visible("Costs 1 hour and 2 rows")
+  helpers.accept(tab, "Unravel")
+
+  tab.click(role(:button, "Biscuit"))
+  expect tab.has_text(css("#stripe-sky"), "Half a jam sandwich")
+  tab.click(css("#stripe-sky button", text: "Give up"))
+  helpers.accept(tab, "Unravel")
+  expect tab.texts(css("#clock")) == ["9 pm"]
+
+  helpers.pair(tab, "Biscuit and Fizz")
+  expect tab.count(css(".stray:not(.safe)")) == 5 and tab.is_visible("10 hours left")
+}
+
 test "a choice that would doom someone says so beforehand" {
   set_time_limit(120s)
   tab = open_tab("/")
