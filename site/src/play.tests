@@ -24,6 +24,7 @@ pub const choosing_stages: List<Stage> = Stage.all.filter(stage => stage != :mor
 
 pub type Desk = clear | mitten_in_hand | cost_on_show
 
+// The tests of early presses and of two tabs begin from these stages too.
 pub fn set_up(tab: BrowserTab, stage: Stage, desk: Desk) {
   // The pins bring their own buttons.
   resume(tab, :monday, leading_to(stage), pins: [:sandwich, :hospital])
